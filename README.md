@@ -1,0 +1,3 @@
+# Flashlight Between the Tents
+
+A Morse code trainer for the terminal. SPEC.md says what it's for.
