@@ -1,0 +1,127 @@
+// When the lamp is lit. A message is scheduled in full before its first flash.
+import ./morse { Flash, Letter }
+
+// Times are in milliseconds, and count from the start of the transmission.
+pub type Millis = Int
+
+// The length of a short flash. A terminal can't be relied on to show one that's much shorter.
+pub type ShortFlash = Int where 50 <= it <= 2000
+
+// The dark between two letters, counted in short flashes. Morse code's own pause is three.
+pub type Pause = Int where shortest_pause <= it <= longest_pause
+
+pub const shortest_pause = 3
+pub const longest_pause = 12
+
+// Time to look up from the keyboard before the first flash.
+const lead_in = 1000
+
+pub data Timing { short_flash: ShortFlash, pause: Pause }
+
+// A letter of a message.
+pub data Symbol { letter: Letter, starts_word: Bool }
+
+pub data Pulse { on: Millis, off: Millis }
+
+// A letter of a message, with the times of its flashes.
+pub data Sent { letter: Letter, starts_word: Bool, start: Millis, end: Millis, pulses: List<Pulse> }
+
+pub type Transmission { pub readonly timing: Timing, pub readonly letters: List<Sent> }
+  claim every sent in @letters { spells_its_letter(sent, @timing.short_flash) }
+  claim every at in 1..@letters.size {
+    @letters[at].start - @letters[at - 1].end >= @timing.pause * @timing.short_flash
+  }
+
+// The pulses are the letter's flashes, a long one is three times a short one, and the dark between
+// them is as long as a short one.
+spec fn spells_its_letter(sent: Sent, short: Int) -> Bool {
+  flashes = sent.letter.flashes()
+  pulses = sent.pulses
+  pulses.size == flashes.size
+    and pulses.size > 0
+    and sent.start == pulses[0].on
+    and sent.end == pulses[pulses.size - 1].off
+    and (every at, pulse in pulses {
+      pulse.off - pulse.on == if flashes[at] is :long { 3 * short } else { short }
+    })
+    and (every at in 1..pulses.size { pulses[at].on == pulses[at - 1].off + short })
+}
+
+fn Timing.flash_length(self, flash: Flash) -> Millis {
+  match flash {
+    :short => @short_flash
+    :long => 3 * @short_flash
+  }
+}
+
+// Morse code's pauses between words and between letters are as 7 to 3.
+fn Timing.pause_before(self, symbol: Symbol) -> Millis {
+  between_letters = @pause * @short_flash
+  if symbol.starts_word { between_letters * 7 / 3 } else { between_letters }
+}
+
+fn schedule_letter(symbol: Symbol, start: Millis, timing: Timing) -> Sent {
+  claim spells_its_letter(result, timing.short_flash)
+  claim result.letter == symbol.letter and result.start == start
+
+  flashes = symbol.letter.flashes()
+  var pulses = List<Pulse>(), end = start
+  for done, flash in flashes {
+    invariant pulses.size == done
+    invariant if done > 0 { pulses[0].on == start and pulses[done - 1].off == end }
+    invariant every at, pulse in pulses { pulse.off - pulse.on == timing.flash_length(flashes[at]) }
+    invariant every at in 1..done { pulses[at].on == pulses[at - 1].off + timing.short_flash }
+
+    on = if pulses.is_empty() { start } else { end + timing.short_flash }
+    end = on + timing.flash_length(flash)
+    pulses.push(Pulse { on, off: end })
+  }
+
+  Sent { letter: symbol.letter, starts_word: symbol.starts_word, start, end, pulses }
+}
+
+pub fn Transmission.new(message: [Symbol], timing: Timing) -> Transmission {
+  claim result.timing == timing and result.letters.size == message.size
+  claim every at, sent in result.letters { sent.letter == message[at].letter }
+
+  var letters = List<Sent>()
+  for symbol in message {
+    start = if letters.last() is some(last) {
+      last.end + timing.pause_before(symbol)
+    } else {
+      lead_in
+    }
+
+    letters.push(schedule_letter(symbol, start, timing))
+  }
+
+  Transmission { timing, letters }
+}
+
+pub fn Transmission.is_lit(self, time: Millis) -> Bool {
+  @letters.any(sent => sent.pulses.any(pulse => pulse.on <= time < pulse.off))
+}
+
+// Returns when the lamp next goes on or off, or none if the last flash is over.
+pub fn Transmission.next_change(self, time: Millis) -> Millis? {
+  for sent in @letters {
+    for pulse in sent.pulses {
+      if time < pulse.on { return pulse.on }
+      if time < pulse.off { return pulse.off }
+    }
+  }
+
+  none
+}
+
+// Turns text such as "meet at ten" into a message. It's none unless it has only letters and spaces.
+pub fn parse_message(text: Str) -> List<Symbol>? {
+  var message = List<Symbol>()
+  for word in text.words() {
+    for at, char in word.char_list() {
+      message.push(Symbol { letter: try Letter.from_char(char), starts_word: at == 0 })
+    }
+  }
+
+  message
+}
