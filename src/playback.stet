@@ -1,0 +1,29 @@
+// A transmission that's being shown. It moves on only when it's told the time, so the lamp and its
+// timer always agree.
+import ./lamp { Millis, Sent, Transmission }
+
+pub type Playback {
+  pub readonly transmission: Transmission,
+  pub readonly started: Duration,  // How long the program had been running.
+  pub readonly shown: Millis = 0,  // The time in the transmission that's on the screen.
+}
+
+pub fn Playback.new(take transmission: Transmission, now: Duration) -> Playback {
+  Playback { transmission, started: now }
+}
+
+pub fn Playback.time_at(self, now: Duration) -> Millis { (now - @started).ms() }
+
+pub fn Playback.advance(edit self, now: Duration) { @shown = @time_at(now) }
+
+pub fn Playback.is_lit(self) -> Bool { @transmission.is_lit(@shown) }
+
+// Returns how long until the lamp changes, or none if the last flash is over. Each wait is worked
+// out from the schedule, so a timer that's late doesn't delay the flashes after it.
+pub fn Playback.next_wait(self) -> Duration? {
+  Duration.from_ms(try @transmission.next_change(@shown) - @shown)
+}
+
+pub fn Playback.letters_begun(self) -> List<Sent> {
+  @transmission.letters.filter(sent => sent.start <= @shown)
+}
