@@ -1,0 +1,57 @@
+// Chooses what to send next.
+import random { Rng }
+import ./lamp { Symbol }
+import ./morse { Letter }
+import ./vocabulary { Message }
+
+// Returns a saying, two words, or pairs of letters that can't be guessed. The message always
+// has `focus` in it, which is the letter to practice.
+pub fn message(known: [Letter], focus: Letter, edit rng: Rng) -> Message {
+  require known.has(focus)
+  claim every symbol in result { known.has(symbol.letter) }
+  claim result.any(symbol => symbol.letter == focus)
+
+  style = rng.below(3)
+  if style == 0 and pick(vocabulary.sayings, known, focus, edit rng) is some(saying) {
+    return saying
+  }
+
+  other = known[rng.below(known.size)]
+  first = word(known, focus, style == 1, edit rng)
+  second = word(known, other, style == 1, edit rng)
+  if rng.below(2) == 0 { first + second } else { second + first }
+}
+
+fn word(known: [Letter], wanted: Letter, is_scrambled: Bool, edit rng: Rng) -> Message {
+  require known.has(wanted)
+  claim every symbol in result { known.has(symbol.letter) }
+  claim result.any(symbol => symbol.letter == wanted)
+
+  if not is_scrambled and pick(vocabulary.words, known, wanted, edit rng) is some(real) {
+    return real
+  }
+
+  // Longer groups of random letters would sometimes spell a rude word.
+  wanted_at = rng.below(4)
+  var pairs = Message()
+  for at in 0..4 {
+    invariant pairs.size == at and if at > wanted_at { pairs[wanted_at].letter == wanted }
+
+    letter = if at == wanted_at { wanted } else { known[rng.below(known.size)] }
+    pairs.push(Symbol { letter, starts_word: at % 2 == 0 })
+  }
+
+  pairs
+}
+
+// Returns one of the choices that has `wanted` and only known letters, if there is one.
+fn pick(choices: [Message], known: [Letter], wanted: Letter, edit rng: Rng) -> Message? {
+  claim if result is some(chosen) { is_suitable(chosen, known, wanted) }
+
+  suitable = choices.filter(choice => is_suitable(choice, known, wanted))
+  if suitable.is_empty() { none } else { suitable[rng.below(suitable.size)] }
+}
+
+fn is_suitable(choice: Message, known: [Letter], wanted: Letter) -> Bool {
+  choice.all(symbol => known.has(symbol.letter)) and choice.any(symbol => symbol.letter == wanted)
+}

@@ -1,0 +1,29 @@
+type LetterCount = Int where 1 <= it <= 26
+
+test "a message is short, and has the letter to practice and no unknown ones" (
+  count: LetterCount,
+  seed: u32,
+) {
+  known = Letter.all[..count]
+  var rng = random.new(seed)
+  focus = known[rng.below(count)]
+  sent = message(known, focus, edit rng)
+  expect sent.all(symbol => Int(symbol.letter) < count)
+  expect sent.any(symbol => symbol.letter == focus)
+  expect 4 <= sent.size <= 13 and sent[0].starts_word
+}
+
+test "each new letter can be practiced in a real word, and from the fourth on in a saying" {
+  var rng = random.new(1)
+  for count in 3..=26 {
+    known = Letter.all[..count]
+    expect pick(vocabulary.words, known, known[count - 1], edit rng) is not none
+    expect count == 3 or pick(vocabulary.sayings, known, known[count - 1], edit rng) is not none
+  }
+}
+
+test "even three letters make many different messages" {
+  var rng = random.new(1), seen = Set<Message>()
+  for _ in 0..60 { seen.add(message([:e, :t, :a], :a, edit rng)) }
+  expect seen.size >= 30
+}
