@@ -1,0 +1,152 @@
+// Matches the keys that were typed to the letters that were sent.
+//
+// Of all the ways to line the two up, it takes one with the most letters right. Of those, it takes
+// the one whose mistakes are likeliest, going by the flashes and by how far behind the learner was.
+import ./lamp { Millis, Sent }
+import ./morse { Letter }
+import ./slip
+
+pub data Keypress { letter: Letter, at: Millis }
+
+// The columns say how many letters and keys a verdict accounts for.
+pub table Verdict | letters: Size | keys: Size {
+  right           | 1             | 1
+  misread         | 1             | 1
+  run_together    | 2             | 1
+  split           | 1             | 2
+  extra           | 0             | 1
+  missed          | 1             | 0
+}
+
+// A verdict on the letters and the keys that begin at these positions.
+pub data Mark { verdict: Verdict, letter: Size, key: Size }
+
+// A way to line up the first few letters with the first few keys, and the last verdict in it.
+data Reading { right: Int, cost: Int, last: Verdict }
+
+// A cost says how unlikely a mistake is. Even with the most that lag can add, a misread letter
+// costs less than a missed letter and an extra key, and two letters that ran together cost less
+// than one that was miscounted and one that was missed.
+const unpaired_cost = 100
+const wrong_pause_cost = 60
+const misread_cost = 40
+const wrong_flash_cost = 20
+const unrelated_cost = 120
+const max_lag_cost = 70
+const lag_per_cost: Millis = 50
+
+pub fn mark_copy(sent: [Sent], keys: [Keypress]) -> List<Mark> {
+  // The letters that are right show how far behind the learner was, which helps to place the rest.
+  draft = line_up(sent, keys, 0)
+  line_up(sent, keys, usual_lag(sent, keys, draft) else return draft)
+}
+
+// Returns the median time from the end of a letter to its key, over the letters that are right.
+pub fn usual_lag(sent: [Sent], keys: [Keypress], marks: [Mark]) -> Millis? {
+  lags = marks.filter(mark => mark.verdict is :right).map(mark => lag(sent, keys, mark)).sorted()
+  lags.get(lags.size / 2)
+}
+
+fn lag(sent: [Sent], keys: [Keypress], mark: Mark) -> Millis {
+  keys[mark.key + mark.verdict.keys - 1].at - sent[mark.letter + mark.verdict.letters - 1].end
+}
+
+fn line_up(sent: [Sent], keys: [Keypress], expected_lag: Millis) -> List<Mark> {
+  // best[i][j] is the best reading of the first i letters and the first j keys.
+  var best = List<List<Reading>>()
+  for i in 0..sent.size + 1 {
+    best.push([])
+    for j in 0..keys.size + 1 {
+      reading = best_reading(sent, keys, expected_lag, best, i, j)
+      best[i].push(reading)
+    }
+  }
+
+  var marks = List<Mark>(), i = sent.size, j = keys.size
+  while i > 0 or j > 0 {
+    mark = mark_ending_at(best[i][j].last, i, j)
+    marks.push(mark)
+    (i, j) = (mark.letter, mark.key)
+  }
+
+  marks.reversed()
+}
+
+fn best_reading(
+  sent: [Sent],
+  keys: [Keypress],
+  expected_lag: Millis,
+  best: [List<Reading>],
+  i: Size,
+  j: Size,
+) -> Reading {
+  if i == 0 {
+    return Reading { right: 0, cost: j * unpaired_cost, last: :extra }
+  }
+
+  // Taking a match never loses one elsewhere. And since the marks are read off from the end, when
+  // one of a double letter is missed, the blame falls on the first and never on what follows it.
+  if can_end_with(sent, keys, :right, i, j) {
+    before = best[i - 1][j - 1]
+    return Reading { right: before.right + 1, cost: before.cost, last: :right }
+  }
+
+  var chosen = Reading {
+    right: best[i - 1][j].right,
+    cost: best[i - 1][j].cost + unpaired_cost,
+    last: :missed,
+  }
+
+  for verdict in [Verdict.extra, :split, :run_together, :misread] {
+    if not can_end_with(sent, keys, verdict, i, j) { continue }
+
+    mark = mark_ending_at(verdict, i, j)
+    before = best[mark.letter][mark.key]
+    cost = before.cost + cost_of(sent, keys, mark, expected_lag)
+    if before.right > chosen.right or (before.right == chosen.right and cost < chosen.cost) {
+      chosen = Reading { right: before.right, cost, last: verdict }
+    }
+  }
+
+  chosen
+}
+
+fn mark_ending_at(verdict: Verdict, i: Size, j: Size) -> Mark {
+  Mark { verdict, letter: i - verdict.letters, key: j - verdict.keys }
+}
+
+// Whether this verdict could be true of the last of the first i letters and j keys. A key can come
+// any time after its letter has begun, but not before.
+fn can_end_with(sent: [Sent], keys: [Keypress], verdict: Verdict, i: Size, j: Size) -> Bool {
+  if i < verdict.letters or j < verdict.keys { return false }
+  if verdict is :missed | :extra { return true }
+
+  last = sent[i - 1]
+  key = keys[j - verdict.keys]
+  if key.at < last.start { return false }
+
+  match verdict {
+    :right => key.letter == last.letter
+    :misread => key.letter != last.letter
+    :run_together =>
+      not last.starts_word and slip.is_joined(sent[i - 2].letter, last.letter, key.letter)
+    :split => slip.is_joined(key.letter, keys[j - 1].letter, last.letter)
+    :missed | :extra => true
+  }
+}
+
+fn cost_of(sent: [Sent], keys: [Keypress], mark: Mark, expected_lag: Millis) -> Int {
+  cost = match mark.verdict {
+    :right => return 0
+    :missed | :extra => return unpaired_cost
+    :run_together | :split => wrong_pause_cost
+    :misread => match slip.diagnose(sent[mark.letter].letter, keys[mark.key].letter) {
+      :lost(flashes) | :added(flashes) | :misjudged(flashes) =>
+        misread_cost + wrong_flash_cost * flashes.size
+      :reversed => misread_cost + wrong_flash_cost
+      :unrelated => unrelated_cost
+    }
+  }
+
+  cost + min((lag(sent, keys, mark) - expected_lag).abs() / lag_per_cost, max_lag_cost)
+}

@@ -1,0 +1,84 @@
+import ./lamp { Symbol, Timing, Transmission }
+
+const timing = Timing { short_flash: 250, pause: 6 }
+
+fn send(text: Str) -> List<Sent> {
+  Transmission.new(lamp.parse_message(text) else panic("not a message"), timing).letters
+}
+
+// `typed` has an entry for each letter that was sent, with the keys that came `lag` after it.
+// The result has the first letter of each verdict, or a dot for one that's right.
+fn verdicts(text: Str, typed: [Str], lag: Millis = 400) -> Text {
+  sent = send(text)
+  var keys = List<Keypress>()
+  for at, entry in typed {
+    for char in entry.chars {
+      letter = Letter.from_char(char) else panic("not a letter")
+      keys.push(Keypress { letter, at: sent[at].end + lag })
+    }
+  }
+
+  mark_copy(sent, keys).map(mark => symbol(mark.verdict)).join("")
+}
+
+table symbol(verdict: Verdict) -> Str {
+  :right        => "."
+  :misread      => "?"
+  :run_together => "&"
+  :split        => "/"
+  :extra        => "+"
+  :missed       => "-"
+}
+
+test "each kind of mistake is found, however far behind the learner is" {
+  lag = each(0, 400, 3000, 60_000)
+  expect verdicts("mist", ["m", "i", "s", "t"], lag) == "...."
+  expect verdicts("mist", ["m", "", "s", "t"], lag) == ".-.."
+  expect verdicts("mist", ["m", "i", "h", "t"], lag) == "..?."
+  expect verdicts("mist", ["m", "i", "", "v"], lag) == "..&"
+  expect verdicts("mist", ["tt", "i", "s", "t"], lag) == "/..."
+  expect verdicts("mist", ["m", "iq", "s", "t"], lag) == "..+.."
+  expect verdicts("mist", [], lag) == "----"
+}
+
+test "the same wrong key is a miscount or two letters run together, by when it came" {
+  expect verdicts("tiem", ["t", "s", "", "m"]) == ".?-."
+  expect verdicts("tiem", ["t", "", "s", "m"]) == ".&."
+}
+
+test "letters don't run together across the pause between words" {
+  expect verdicts("ti em", ["t", "", "s", "m"]) == ".-?."
+}
+
+test "a wrong key goes with the letter that it followed, at the learner's own lag" {
+  // I is S or U with one flash lost. At the longer lag, both had begun before it was typed.
+  lag = each(400, 6000)
+  expect verdicts("osum", ["o", "i", "", "m"], lag) == ".?-."
+  expect verdicts("osum", ["o", "", "i", "m"], lag) == ".-?."
+}
+
+test "a letter that's typed before it's sent isn't right" { expect verdicts("no", ["no"]) == ".+-" }
+
+test "a mistake in a double letter leaves the other one right" {
+  expect verdicts("meet", ["m", "", "e", "t"]) == ".-.."
+  expect verdicts("meet", ["m", "e", "", "t"]) == "..-."
+  expect verdicts("meet", ["m", "e", "i", "t"], 3000) == "..?."
+}
+
+// With so few letters, they often repeat and run together.
+type Common = Letter where Int(it) < 5
+
+test "after one missed letter, all the rest are right" (letters: List<(Common, u16)>, choice: u8) {
+  if letters.is_empty() { return }
+  message = letters.first_items(13).map(((letter, _)) => Symbol { letter, starts_word: false })
+  sent = Transmission.new(message, timing).letters
+  missed = choice % sent.size
+  var keys = List<Keypress>(), time = 0
+  for at, each_sent in sent {
+    time = max(time, each_sent.start + letters[at].1)
+    if at != missed { keys.push(Keypress { letter: each_sent.letter, at: time }) }
+  }
+
+  wrong = mark_copy(sent, keys).filter(mark => mark.verdict is not :right)
+  expect wrong.size == 1 and wrong[0].verdict is :missed and wrong[0].letter <= missed
+}
