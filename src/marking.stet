@@ -2,6 +2,8 @@
 //
 // Of all the ways to line the two up, it takes one with the most letters right. Of those, it takes
 // the one whose mistakes are likeliest, going by the flashes and by how far behind the learner was.
+part marking_rules
+
 import ./lamp { Millis, Sent }
 import ./morse { Letter }
 import ./slip
@@ -36,6 +38,15 @@ const max_lag_cost = 70
 const lag_per_cost: Millis = 50
 
 pub fn mark_copy(sent: [Sent], keys: [Keypress]) -> List<Mark> {
+  claim accounts_for_all(result, sent.size, keys.size)
+  claim every mark in result { is_true(sent, keys, mark) }
+  claim result.count(mark => mark.verdict is :right) == most_right(sent, keys, sent.size, keys.size)
+  claim every missed in 0..sent.size {
+    if misses_only(sent, keys, missed) {
+      every mark in result { forgives(mark, missed) }
+    }
+  }
+
   // The letters that are right show how far behind the learner was, which helps to place the rest.
   draft = line_up(sent, keys, 0)
   line_up(sent, keys, usual_lag(sent, keys, draft) else return draft)
@@ -52,19 +63,48 @@ fn lag(sent: [Sent], keys: [Keypress], mark: Mark) -> Millis {
 }
 
 fn line_up(sent: [Sent], keys: [Keypress], expected_lag: Millis) -> List<Mark> {
-  // best[i][j] is the best reading of the first i letters and the first j keys.
-  var best = List<List<Reading>>()
-  for i in 0..sent.size + 1 {
-    best.push([])
-    for j in 0..keys.size + 1 {
-      reading = best_reading(sent, keys, expected_lag, best, i, j)
-      best[i].push(reading)
+  claim accounts_for_all(result, sent.size, keys.size)
+  claim every mark in result { is_true(sent, keys, mark) }
+  claim result.count(mark => mark.verdict is :right) == most_right(sent, keys, sent.size, keys.size)
+  claim every missed in 0..sent.size {
+    if misses_only(sent, keys, missed) {
+      every mark in result { forgives(mark, missed) }
     }
   }
 
+  best = best_readings(sent, keys, expected_lag)
   var marks = List<Mark>(), i = sent.size, j = keys.size
   while i > 0 or j > 0 {
+    invariant 0 <= i <= sent.size and 0 <= j <= keys.size
+    invariant if marks.last() is some(last) {
+      last.letter == i and last.key == j and ends_at(marks[0], sent.size, keys.size)
+    } else {
+      i == sent.size and j == keys.size
+    }
+
+    invariant every at in 1..marks.size {
+      ends_at(marks[at], marks[at - 1].letter, marks[at - 1].key)
+    }
+
+    invariant every mark in marks { is_true(sent, keys, mark) }
+    invariant marks.count(mark => mark.verdict is :right) + most_right(sent, keys, i, j)
+      == most_right(sent, keys, sent.size, keys.size)
+    invariant every missed in 0..sent.size {
+      if misses_only(sent, keys, missed) {
+        is_in_step(i, j, missed) and every mark in marks { forgives(mark, missed) }
+      }
+    }
+
+    prove is_best(sent, keys, i, j, best[i][j])
     mark = mark_ending_at(best[i][j].last, i, j)
+    prove every missed in 0..sent.size {
+      if misses_only(sent, keys, missed) and is_in_step(i, j, missed) {
+        forgives(mark, missed) and is_in_step(mark.letter, mark.key, missed)
+      }
+    } by {
+      stays_in_step(sent, keys, missed, i, j, best[i][j])
+    }
+
     marks.push(mark)
     (i, j) = (mark.letter, mark.key)
   }
@@ -72,17 +112,57 @@ fn line_up(sent: [Sent], keys: [Keypress], expected_lag: Millis) -> List<Mark> {
   marks.reversed()
 }
 
+// Row i and column j have the best reading of the first i letters and the first j keys.
+fn best_readings(sent: [Sent], keys: [Keypress], expected_lag: Millis) -> List<List<Reading>> {
+  claim result.size == sent.size + 1
+  claim every i, row in result {
+    row.size == keys.size + 1 and is_best_row(sent, keys, i, row)
+  }
+
+  var best = List<List<Reading>>()
+  for i in 0..sent.size + 1 {
+    invariant best.size == i
+    invariant every at, row in best {
+      row.size == keys.size + 1 and is_best_row(sent, keys, at, row)
+    }
+
+    var row = List<Reading>()
+    for j in 0..keys.size + 1 {
+      invariant row.size == j and is_best_row(sent, keys, i, row)
+
+      row.push(best_reading(sent, keys, expected_lag, best, row))
+    }
+
+    best.push(row)
+  }
+
+  best
+}
+
+// Works out the next entry of `row`, which follows the finished rows in `best`.
 fn best_reading(
   sent: [Sent],
   keys: [Keypress],
   expected_lag: Millis,
   best: [List<Reading>],
-  i: Size,
-  j: Size,
+  row: [Reading],
 ) -> Reading {
+  proved require best.size <= sent.size and row.size <= keys.size
+  proved require every at, above in best {
+    above.size == keys.size + 1 and is_best_row(sent, keys, at, above)
+  }
+
+  proved require is_best_row(sent, keys, best.size, row)
+  claim is_best(sent, keys, best.size, row.size, result)
+
+  (i, j) = (best.size, row.size)
   if i == 0 {
     return Reading { right: 0, cost: j * unpaired_cost, last: :extra }
   }
+
+  proof grows_slowly(sent, keys, i, j)
+  proof grows_slowly(sent, keys, i - 1, j)
+  proof grows_slowly(sent, keys, i, max(j - 1, 0))
 
   // Taking a match never loses one elsewhere. And since the marks are read off from the end, when
   // one of a double letter is missed, the blame falls on the first and never on what follows it.
@@ -97,11 +177,16 @@ fn best_reading(
     last: :missed,
   }
 
-  for verdict in [Verdict.extra, :split, :run_together, :misread] {
+  for tried, verdict in [Verdict.extra, :split, :run_together, :misread] {
+    invariant chosen.last is not :right and is_possible(sent, keys, i, j, chosen)
+    invariant chosen.right >= most_right(sent, keys, i - 1, j)
+    invariant if tried > 0 { chosen.right >= most_right(sent, keys, i, j - 1) }
+
     if not can_end_with(sent, keys, verdict, i, j) { continue }
 
     mark = mark_ending_at(verdict, i, j)
-    before = best[mark.letter][mark.key]
+    before = if mark.letter == i { row[mark.key] } else { best[mark.letter][mark.key] }
+    prove before.right == most_right(sent, keys, mark.letter, mark.key)
     cost = before.cost + cost_of(sent, keys, mark, expected_lag)
     if before.right > chosen.right or (before.right == chosen.right and cost < chosen.cost) {
       chosen = Reading { right: before.right, cost, last: verdict }
@@ -118,6 +203,9 @@ fn mark_ending_at(verdict: Verdict, i: Size, j: Size) -> Mark {
 // Whether this verdict could be true of the last of the first i letters and j keys. A key can come
 // any time after its letter has begun, but not before.
 fn can_end_with(sent: [Sent], keys: [Keypress], verdict: Verdict, i: Size, j: Size) -> Bool {
+  proved require i <= sent.size and j <= keys.size
+  claim result == holds(sent, keys, verdict, i - verdict.letters, j - verdict.keys)
+
   if i < verdict.letters or j < verdict.keys { return false }
   if verdict is :missed | :extra { return true }
 

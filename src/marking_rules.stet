@@ -1,0 +1,129 @@
+// What it means for a copy to be marked fairly, and why it is. None of this is run.
+part of marking
+
+// Every letter and every key has exactly one mark, and the marks are in order.
+pub spec fn accounts_for_all(marks: [Mark], letters: Int, keys: Int) -> Bool {
+  last = marks.last() else return letters == 0 and keys == 0
+  marks[0].letter == 0
+    and marks[0].key == 0
+    and ends_at(last, letters, keys)
+    and every at in 1..marks.size { ends_at(marks[at - 1], marks[at].letter, marks[at].key) }
+}
+
+spec fn ends_at(mark: Mark, letter: Int, key: Int) -> Bool {
+  mark.letter + mark.verdict.letters == letter and mark.key + mark.verdict.keys == key
+}
+
+pub spec fn is_true(sent: [Sent], keys: [Keypress], mark: Mark) -> Bool {
+  holds(sent, keys, mark.verdict, mark.letter, mark.key)
+}
+
+// What each verdict says about the letters from position i, and the keys from position j.
+spec fn holds(sent: [Sent], keys: [Keypress], verdict: Verdict, i: Int, j: Int) -> Bool {
+  0 <= i
+    and i + verdict.letters <= sent.size
+    and 0 <= j
+    and j + verdict.keys <= keys.size
+    and match verdict {
+      :right => copies(keys[j], sent[i])
+      :misread => keys[j].letter != sent[i].letter and keys[j].at >= sent[i].start
+      :run_together => keys[j].letter.flashes()
+          == sent[i].letter.flashes() + sent[i + 1].letter.flashes()
+        and keys[j].at >= sent[i + 1].start
+        and not sent[i + 1].starts_word
+      :split => keys[j].letter.flashes() + keys[j + 1].letter.flashes() == sent[i].letter.flashes()
+        and keys[j].at >= sent[i].start
+      :extra | :missed => true
+    }
+}
+
+spec fn copies(key: Keypress, sent: Sent) -> Bool {
+  key.letter == sent.letter and key.at >= sent.start
+}
+
+// The most of the first i letters that the first j keys could be said to copy, in order. This is
+// the length of their longest common subsequence.
+pub spec fn most_right(sent: [Sent], keys: [Keypress], i: Int, j: Int) -> Int {
+  claim 0 <= result <= max(j, 0)
+  decreases max(i, 0) + max(j, 0)
+
+  if i <= 0 or j <= 0 or i > sent.size or j > keys.size { return 0 }
+  paired = most_right(sent, keys, i - 1, j - 1)
+    + if copies(keys[j - 1], sent[i - 1]) { 1 } else { 0 }
+  max(paired, max(most_right(sent, keys, i - 1, j), most_right(sent, keys, i, j - 1)))
+}
+
+// The learner copied every letter but the one at `missed`, with any lag.
+pub spec fn misses_only(sent: [Sent], keys: [Keypress], missed: Int) -> Bool {
+  keys.size + 1 == sent.size and every at, key in keys {
+    copies(key, sent[if at < missed { at } else { at + 1 }])
+  }
+}
+
+// No key is marked wrong, and nor is any letter after the missed one.
+pub spec fn forgives(mark: Mark, missed: Int) -> Bool {
+  mark.verdict is :right or (mark.verdict is :missed and mark.letter <= missed)
+}
+
+// The reading's last verdict is true, and what comes before that has as many letters right as it
+// can.
+spec fn is_possible(sent: [Sent], keys: [Keypress], i: Int, j: Int, reading: Reading) -> Bool {
+  (from_i, from_j) = (i - reading.last.letters, j - reading.last.keys)
+  gained = if reading.last is :right { 1 } else { 0 }
+  holds(sent, keys, reading.last, from_i, from_j)
+    and reading.right == most_right(sent, keys, from_i, from_j) + gained
+}
+
+spec fn is_best(sent: [Sent], keys: [Keypress], i: Int, j: Int, reading: Reading) -> Bool {
+  reading.right == most_right(sent, keys, i, j)
+    and (if i > 0 or j > 0 { is_possible(sent, keys, i, j, reading) })
+    and (reading.last is :right) == holds(sent, keys, :right, i - 1, j - 1)
+}
+
+spec fn is_best_row(sent: [Sent], keys: [Keypress], i: Int, row: [Reading]) -> Bool {
+  every j, reading in row { is_best(sent, keys, i, j, reading) }
+}
+
+// One more letter, or one more key, adds no more than one letter that's right.
+proof fn grows_slowly(sent: [Sent], keys: [Keypress], i: Int, j: Int) {
+  require 0 <= i <= sent.size and 0 <= j <= keys.size
+  claim if i > 0 {
+    0 <= most_right(sent, keys, i, j) - most_right(sent, keys, i - 1, j) <= 1
+  }
+
+  claim if j > 0 {
+    0 <= most_right(sent, keys, i, j) - most_right(sent, keys, i, j - 1) <= 1
+  }
+
+  decreases i + j
+
+  if i > 0 { grows_slowly(sent, keys, i - 1, j) }
+  if j > 0 { grows_slowly(sent, keys, i, j - 1) }
+}
+
+// Reading from the end, the keys are one behind the letters until the miss has been marked.
+spec fn is_in_step(i: Int, j: Int, missed: Int) -> Bool { i == j + 1 or (i == j and j <= missed) }
+
+proof fn stays_in_step(
+  sent: [Sent],
+  keys: [Keypress],
+  missed: Int,
+  i: Int,
+  j: Int,
+  reading: Reading,
+) {
+  require misses_only(sent, keys, missed) and is_in_step(i, j, missed) and missed >= 0
+  require 0 < i <= sent.size and 0 <= j <= keys.size and is_best(sent, keys, i, j, reading)
+  claim reading.last is :right or (reading.last is :missed and i - 1 <= missed)
+  claim is_in_step(i - reading.last.letters, j - reading.last.keys, missed)
+
+  if j <= missed { right_before_the_miss(sent, keys, missed, j) }
+  grows_slowly(sent, keys, i, j)
+}
+
+proof fn right_before_the_miss(sent: [Sent], keys: [Keypress], missed: Int, count: Int) {
+  require misses_only(sent, keys, missed) and 0 <= count <= missed and count <= keys.size
+  claim most_right(sent, keys, count, count) == count
+
+  if count > 0 { right_before_the_miss(sent, keys, missed, count - 1) }
+}
