@@ -5,9 +5,9 @@ import ./morse { Letter }
 import ./vocabulary { Message }
 
 // Returns a saying, two words, or pairs of letters that can't be guessed. The message always
-// has `focus` in it, which is the letter to practice.
-pub fn message(known: [Letter], focus: Letter, edit rng: Rng) -> Message {
-  require known.has(focus)
+// has `focus` in it, which is the letter to practice, and has `other` too unless it's a saying.
+pub fn message(known: [Letter], focus: Letter, other: Letter, edit rng: Rng) -> Message {
+  require known.has(focus) and known.has(other)
   claim every symbol in result { known.has(symbol.letter) }
   claim result.any(symbol => symbol.letter == focus)
 
@@ -16,7 +16,6 @@ pub fn message(known: [Letter], focus: Letter, edit rng: Rng) -> Message {
     return saying
   }
 
-  other = known[rng.below(known.size)]
   first = word(known, focus, style == 1, edit rng)
   second = word(known, other, style == 1, edit rng)
   if rng.below(2) == 0 { first + second } else { second + first }

@@ -7,7 +7,7 @@ test "a message is short, and has the letter to practice and no unknown ones" (
   known = Letter.all[..count]
   var rng = random.new(seed)
   focus = known[rng.below(count)]
-  sent = message(known, focus, edit rng)
+  sent = message(known, focus, known[rng.below(count)], edit rng)
   expect sent.all(symbol => Int(symbol.letter) < count)
   expect sent.any(symbol => symbol.letter == focus)
   expect 4 <= sent.size <= 13 and sent[0].starts_word
@@ -24,6 +24,6 @@ test "each new letter can be practiced in a real word, and from the fourth on in
 
 test "even three letters make many different messages" {
   var rng = random.new(1), seen = Set<Message>()
-  for _ in 0..60 { seen.add(message([:e, :t, :a], :a, edit rng)) }
+  for _ in 0..60 { seen.add(message([:e, :t, :a], :a, :t, edit rng)) }
   expect seen.size >= 30
 }
