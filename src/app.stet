@@ -1,26 +1,92 @@
 // The state of the trainer, and what the learner can do to it. It knows nothing about the screen,
 // and the caller says what time it is.
-import ./lamp { Symbol, Timing, Transmission }
+import random { Rng }
+import ./compose
+import ./lamp { ShortFlash, Symbol, Timing, Transmission }
+import ./marking { Keypress }
 import ./morse { Letter }
 import ./playback { Playback }
+import ./progress { Change, Progress }
+import ./review { Review }
+
+pub type Stage =
+  | studying  // Looking at the chart, and having letters blinked.
+  | copying(List<Keypress>)
+  | reviewing(Review, Change)
 
 pub type App {
-  pub readonly known: List<Letter>,
-  pub readonly timing: Timing,
+  pub readonly progress: Progress,
+  pub readonly stage: Stage = :studying,
   pub readonly playback: Playback? = none,
+  short_flash: ShortFlash,
+  rng: Rng,
+}
+  // The lamp only ever blinks letters that have been introduced.
+  claim if @playback is some(playing) {
+    every sent in playing.transmission.letters { Int(sent.letter) < @progress.letters }
+  }
+
+pub fn App.new(take progress: Progress, short_flash: ShortFlash, seed: u64) -> App {
+  App { progress, short_flash, rng: random.new(seed) }
 }
 
-pub fn App.new() -> App {
-  App { known: [:e, :t, :a], timing: Timing { short_flash: 250, pause: lamp.longest_pause } }
-}
+fn App.play(edit self, message: [Symbol], now: Duration) {
+  proved require every symbol in message { Int(symbol.letter) < @progress.letters }
 
-// Blinks a letter, if it's one that has been introduced.
-pub fn App.demonstrate(edit self, letter: Letter, now: Duration) {
-  if not @known.has(letter) { return }
-  @playback = Playback.new(Transmission.new([Symbol { letter, starts_word: true }], @timing), now)
+  timing = Timing { short_flash: @short_flash, pause: @progress.pause }
+  @playback = Playback.new(Transmission.new(message, timing), now)
 }
 
 // Call this when the lamp is due to change.
 pub fn App.tick(edit self, now: Duration) {
   if edit @playback is some(playing) { playing.advance(now) }
+}
+
+pub fn App.is_sending(self) -> Bool {
+  @playback is some(playing) and playing.next_wait() is not none
+}
+
+// Goes to the chart. A message that's being copied is dropped, and doesn't count.
+pub fn App.study(edit self) {
+  @stage = :studying
+  @playback = none
+}
+
+// Blinks a letter, if it's one that has been introduced.
+pub fn App.demonstrate(edit self, letter: Letter, now: Duration) {
+  if not @progress.known().has(letter) { return }
+  @stage = :studying
+  @play([Symbol { letter, starts_word: true }], now)
+}
+
+// Sends the next message, unless there's a new letter to show first.
+pub fn App.go_on(edit self, now: Duration) {
+  if @stage is :reviewing(_, :new_letter(letter)) { return @demonstrate(letter, now) }
+
+  (focus, other) = @progress.letters_to_practice(edit @rng)
+  message = compose.message(@progress.known(), focus, other, edit @rng)
+  @play(message, now)
+  @stage = :copying([])
+}
+
+pub fn App.type_letter(edit self, letter: Letter, now: Duration) {
+  if edit @stage is :copying(keys) and @playback is some(playing) {
+    keys.push(Keypress { letter, at: playing.time_at(now) })
+  }
+}
+
+pub fn App.erase_letter(edit self) {
+  if edit @stage is :copying(keys) { _ = keys.pop() }
+}
+
+// Marks the copy, once the last flash is over.
+pub fn App.check_copy(edit self) {
+  :copying(keys) = @stage else return
+  playing = @playback else return
+  if @is_sending() { return }
+
+  marked = Review.new(playing.transmission, keys)
+  change = @progress.record(marked.score())
+  @stage = :reviewing(marked, change)
+  @playback = none
 }

@@ -7,6 +7,8 @@ import screen_io { ScreenIo }
 import terminal
 import extra/term_ui as ui
 import ./app { App }
+import ./lamp
+import ./progress { Progress }
 import ./view
 
 // Teaches you to read Morse code from a blinking lamp.
@@ -30,7 +32,11 @@ fn run_on_screen(edit app: App) -> ui.Ending {
 
 fn main() -> u8 {
   _ = cli.read<Options>("flashlight") catch e { return cli.report(e) }
-  var app = App.new()
+  var app = App.new(
+    Progress.new(progress.first_letters, lamp.longest_pause),
+    250,
+    Random.bytes(8).load_le64(0),
+  )
   ending = run_on_screen(edit app) catch e {
     return io.report(1, "flashlight: can't use the terminal: {e}")
   }

@@ -2,17 +2,26 @@
 import extra/term_ui as ui
 import extra/tui { Run, Style }
 import ./app { App }
+import ./marking { Keypress }
 import ./morse { Letter }
 import ./playback { Playback }
+import ./progress { Change, Progress }
+import ./review { Review }
 import ./scene
 
+const accent = Style { color: :yellow, bold: true }
 const chart_cell_width = 11
 
 // This runs again after every key or timer, so the state only changes inside a handler.
 pub fn show(edit app: App) {
   ui.column(height: :fill, padding: (1, 0), () => {
-    ui.label("Flashlight Between the Tents", style: Style { bold: true })
-    study_screen(edit app)
+    header(app.progress)
+    match app.stage {
+      :studying => study_screen(edit app)
+      :copying(keys) => copy_screen(edit app, keys)
+      :reviewing(marked, change) => review_screen(edit app, marked, change)
+    }
+
     ui.key_help()
   })
 
@@ -24,13 +33,81 @@ fn is_lamp_due(playing: Playback) -> Bool {
   ui.after("lamp {playing.started} {playing.shown}", wait)
 }
 
+fn header(state: Progress) {
+  stars = "★ ".repeat(state.stars) + "☆ ".repeat(progress.stars_per_letter - state.stars)
+  ui.row(gap: 3, () => {
+    ui.label("Flashlight Between the Tents", style: Style { bold: true }, width: :fill)
+    ui.label("{state.letters} letters")
+    ui.label("pause {state.pause}")
+    ui.label(stars.trim_end(), style: accent)
+  })
+}
+
 fn study_screen(edit app: App) {
   lamp_with_caption(app.playback)
-  chart(app.known)
-  ui.text("Press one of these letters to see it blinked.", align: :center)
+  ui.column(height: :fill, () => chart(app.progress.known()))
+  ui.text(
+    "Press one of these letters to see it blinked, or Enter to copy a message.",
+    align: :center,
+  )
 
   on_letter(letter => app.demonstrate(letter, ui.elapsed()))
+  if ui.is_pressed(:enter, help: "send me a message") { app.go_on(ui.elapsed()) }
   if ui.is_pressed(:escape, help: "quit") { ui.quit() }
+}
+
+fn copy_screen(edit app: App, keys: [Keypress]) {
+  night_scene(app.playback)
+  ui.label(" ")
+  ui.with_size(height: :fixed(1), (columns, _) => {
+    latest = keys.last_items(max(columns - 1, 0) / 2)
+    ui.label(
+      latest.map(key => "{key.letter.capital()} ").join("") + "_",
+      style: accent,
+      align: :center,
+    )
+  })
+
+  ui.spacer()
+  ui.text(
+    if app.is_sending() {
+      "Watch the lamp, and type each letter. If you lose one, let it go."
+    } else {
+      "That's the whole message. Finish typing, and press Enter."
+    },
+    align: :center,
+  )
+
+  on_letter(letter => app.type_letter(letter, ui.elapsed()))
+  if not app.is_sending() and ui.is_pressed(:enter, help: "check my copy") { app.check_copy() }
+  if ui.is_pressed(:backspace, help: "erase") { app.erase_letter() }
+  if ui.is_pressed(:escape, help: "stop") { app.study() }
+}
+
+fn review_screen(edit app: App, marked: Review, change: Change) {
+  ui.spacer()
+  ui.text("You copied {marked.score().right} of {marked.transmission.letters.size} letters.")
+  ui.text(news(change, app.progress), style: accent)
+
+  next = if change is :new_letter(_) { "see the new letter" } else { "next message" }
+  if ui.is_pressed(:enter, help: next) { app.go_on(ui.elapsed()) }
+  if ui.is_pressed(:escape, help: "chart") { app.study() }
+}
+
+fn news(change: Change, state: Progress) -> Text {
+  match change {
+    :steady => if state.has_learned_all() {
+      "Ready when you are."
+    } else {
+      "A star takes nine letters in ten, and every {state.newest().capital()}. Take your time."
+    }
+    :star => "Good copy! That earns a star."
+    :shorter_pause => "Good copy! I'll leave a shorter pause between letters."
+    :longer_pause => "No hurry. I'll leave a longer pause between letters."
+    :new_letter(letter) =>
+      "Four stars! You're ready for a new letter: {letter.capital()}  {letter.pattern()}"
+    :alphabet_done => "Four stars! You can read the whole alphabet."
+  }
 }
 
 fn on_letter(handle: fn(Letter)) {
@@ -41,9 +118,10 @@ fn on_letter(handle: fn(Letter)) {
   })
 }
 
+// The scene has a fixed share of the screen, so that text can't crowd the lamp out.
 fn night_scene(playback: Playback?) {
   is_lit = playback is some(playing) and playing.is_lit()
-  ui.canvas((edit frame) => scene.draw(edit frame, is_lit))
+  ui.canvas(height: :percent(60), (edit frame) => scene.draw(edit frame, is_lit))
 }
 
 // Spells out each letter below the lamp, as it's blinked.
@@ -56,7 +134,7 @@ fn lamp_with_caption(playback: Playback?) {
     } else {
       " "
     },
-    style: Style { color: :yellow, bold: true },
+    style: accent,
     align: :center,
   )
 }

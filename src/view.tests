@@ -3,7 +3,12 @@ import extra/tui { Frame }
 
 type Learner { app: App, session: ui.Session, frame: Frame }
 
-fn Learner.new(take app: App = App.new(), size: (Int, Int) = (80, 24)) -> Learner {
+fn Learner.new(
+  letters: progress.LetterCount = 3,
+  seed: u64 = 1,
+  size: (Int, Int) = (80, 24),
+) -> Learner {
+  app = App.new(Progress.new(letters, 12), 250, seed)
   var learner = Learner { app, session: ui.Session.new(size), frame: Frame.new(size) }
   learner.render()
   learner
@@ -33,6 +38,18 @@ fn Learner.watch(edit self) -> List<Duration> {
   flashes
 }
 
+// The letters of the message that's being sent.
+fn Learner.message(self) -> Text {
+  playing = @app.playback else panic("nothing is being sent")
+  playing.transmission.letters.map(sent => sent.letter.name).join("")
+}
+
+fn Learner.copy_perfectly(edit self) {
+  @press("\r")
+  _ = @watch()
+  @press("{@message()}\r")
+}
+
 test "the first screen shows the first letters, and nothing flashes until it's asked to" {
   var learner = Learner.new()
   expect learner.sees("E •        T –        A • –") and learner.sees("quit")
@@ -58,4 +75,63 @@ test "a late timer doesn't delay the flashes after it" {
   learner.session.advance(1030ms)
   learner.render()
   expect learner.watch() == [220ms, 750ms]
+}
+
+test "a message is blinked without giving it away, and marked at Enter" {
+  var learner = Learner.new()
+  learner.press("\r")
+  message = learner.message()
+  code = message.char_list()
+    .filter_map(char => Letter.from_char(char))
+    .flat_map(letter => letter.flashes())
+  expect learner.watch() == code.map(flash => if flash is :long { 750ms } else { 250ms })
+  expect learner.sees("press Enter") and not learner.sees("•") and not learner.sees("–")
+
+  learner.press("{message}\r")
+  expect learner.sees("You copied {message.size} of {message.size}") and learner.sees("★ ☆ ☆ ☆")
+}
+
+test "typing during a flash doesn't change its length" {
+  var learner = Learner.new()
+  learner.press("\r")
+  learner.session.advance(1s)
+  learner.render()
+  length = learner.session.next_timeout() else panic("the lamp has no timer")
+  learner.session.advance(100ms)
+  learner.press("t")
+  expect learner.sees("████") and learner.session.next_timeout() == length - 100ms
+  expect learner.app.stage == :copying([Keypress { letter: :t, at: 1100 }])
+}
+
+test "Enter waits for the last flash, and Backspace erases a letter" {
+  var learner = Learner.new()
+  learner.press("\r\x7ftE 7a\x7f\r")
+  expect learner.sees(" T E _") and learner.sees("Watch the lamp")
+}
+
+test "a message that's stopped doesn't count" {
+  var learner = Learner.new()
+  before = learner.app.progress
+  learner.press("\rtt")
+  learner.press("\x1b")
+  expect learner.sees("quit") and learner.watch().is_empty() and learner.app.progress == before
+}
+
+test "a new letter is shown and blinked before any message has it" {
+  var learner = Learner.new()
+  for _ in 0..4 { learner.copy_perfectly() }
+  expect learner.sees("a new letter: N  – •")
+
+  learner.press("\r")
+  expect learner.watch() == [750ms, 250ms] and learner.sees("A • –      N – •")
+  learner.press("\r")
+  expect learner.message().contains("n")
+}
+
+test "typing every letter over and over earns nothing" {
+  var learner = Learner.new()
+  learner.press("\r")
+  _ = learner.watch()
+  learner.press("eta".repeat(13) + "\r")
+  expect learner.sees("☆ ☆ ☆ ☆")
 }
