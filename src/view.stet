@@ -6,6 +6,7 @@ import ./marking { Keypress }
 import ./morse { Letter }
 import ./playback { Playback }
 import ./progress { Change, Progress }
+import ./report
 import ./review { Review }
 import ./scene
 
@@ -85,8 +86,11 @@ fn copy_screen(edit app: App, keys: [Keypress]) {
 }
 
 fn review_screen(edit app: App, marked: Review, change: Change) {
-  ui.spacer()
-  ui.text("You copied {marked.score().right} of {marked.transmission.letters.size} letters.")
+  ui.label(" ")
+  ui.scroll(
+    "report",
+    () => ui.with_size(height: :fit, (columns, _) => report.show(marked, columns)),
+  )
   ui.text(news(change, app.progress), style: accent)
 
   next = if change is :new_letter(_) { "see the new letter" } else { "next message" }
