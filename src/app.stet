@@ -22,9 +22,12 @@ pub type App {
   rng: Rng,
 }
   // The lamp only ever blinks letters that have been introduced.
-  claim if @playback is some(playing) {
-    every sent in playing.transmission.letters { Int(sent.letter) < @progress.letters }
-  }
+  claim if @playback is some(playing) { is_introduced(playing.transmission, @progress) }
+  claim if @stage is :reviewing(marked, _) { is_introduced(marked.transmission, @progress) }
+
+spec fn is_introduced(transmission: Transmission, state: Progress) -> Bool {
+  every sent in transmission.letters { Int(sent.letter) < state.letters }
+}
 
 pub fn App.new(take progress: Progress, short_flash: ShortFlash, seed: u64) -> App {
   App { progress, short_flash, rng: random.new(seed) }
@@ -89,4 +92,13 @@ pub fn App.check_copy(edit self) {
   change = @progress.record(marked.score())
   @stage = :reviewing(marked, change)
   @playback = none
+}
+
+// Blinks the message that was just marked again.
+pub fn App.replay(edit self, now: Duration) {
+  if @stage is :reviewing(marked, _) { @playback = Playback.new(marked.transmission, now) }
+}
+
+pub fn App.end_replay(edit self) {
+  if @stage is :reviewing(_, _) { @playback = none }
 }

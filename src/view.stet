@@ -20,6 +20,7 @@ pub fn show(edit app: App) {
     match app.stage {
       :studying => study_screen(edit app)
       :copying(keys) => copy_screen(edit app, keys)
+      :reviewing(_, _) if app.playback is some(playing) => replay_screen(edit app, playing)
       :reviewing(marked, change) => review_screen(edit app, marked, change)
     }
 
@@ -95,7 +96,19 @@ fn review_screen(edit app: App, marked: Review, change: Change) {
 
   next = if change is :new_letter(_) { "see the new letter" } else { "next message" }
   if ui.is_pressed(:enter, help: next) { app.go_on(ui.elapsed()) }
+  if ui.is_pressed(:char(' '), help: "watch it again") { app.replay(ui.elapsed()) }
   if ui.is_pressed(:escape, help: "chart") { app.study() }
+}
+
+fn replay_screen(edit app: App, playing: Playback) {
+  lamp_with_caption(playing)
+  spelled = playing.letters_begun()
+    .map(sent => (if sent.starts_word { " " } else { "" }) + sent.letter.capital())
+  ui.label(spelled.join("").trim(), align: :center)
+  ui.spacer()
+
+  if ui.is_pressed(:char(' '), help: "start again") { app.replay(ui.elapsed()) }
+  if ui.is_pressed(:enter, help: "back to my copy") or ui.is_pressed(:escape) { app.end_replay() }
 }
 
 fn news(change: Change, state: Progress) -> Text {

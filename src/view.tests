@@ -135,3 +135,16 @@ test "typing every letter over and over earns nothing" {
   learner.press("eta".repeat(13) + "\r")
   expect learner.sees("☆ ☆ ☆ ☆")
 }
+
+test "a marked message can be watched again with its letters, and isn't marked twice" {
+  var learner = Learner.new()
+  learner.press("\r")
+  message = learner.message()
+  flashes = learner.watch()
+  learner.press("{message}\r ")
+  expect learner.watch() == flashes
+  expect learner.frame.text().replace(" ", "").contains(message.upper_ascii())
+
+  learner.press("\r")
+  expect learner.sees("You copied") and learner.sees("★ ☆ ☆ ☆")
+}
