@@ -11,6 +11,7 @@ import ./review { Review }
 
 pub type Stage =
   | studying  // Looking at the chart, and having letters blinked.
+  | held_up   // The same, after a message that couldn't be shown on time.
   | copying(List<Keypress>)
   | reviewing(Review, Change)
 
@@ -40,8 +41,13 @@ fn App.play(edit self, message: [Symbol], now: Duration) {
   @playback = Playback.new(Transmission.new(message, timing), now)
 }
 
-// Call this when the lamp is due to change.
+// Call this when the lamp is due to change. The learner isn't marked on flashes that never showed.
 pub fn App.tick(edit self, now: Duration) {
+  if @stage is :copying(_) and @playback is some(playing) and playing.is_overdue(now) {
+    @stage = :held_up
+    @playback = none
+  }
+
   if edit @playback is some(playing) { playing.advance(now) }
 }
 

@@ -16,6 +16,13 @@ pub fn Playback.time_at(self, now: Duration) -> Millis { (now - @started).ms() }
 
 pub fn Playback.advance(edit self, now: Duration) { @shown = @time_at(now) }
 
+// Whether the lamp's next change is so overdue that a whole flash could have been skipped, as it
+// may be after the program was suspended.
+pub fn Playback.is_overdue(self, now: Duration) -> Bool {
+  due = @transmission.next_change(@shown) else return false
+  @time_at(now) - due >= @transmission.timing.short_flash
+}
+
 pub fn Playback.is_lit(self) -> Bool { @transmission.is_lit(@shown) }
 
 // Returns how long until the lamp changes, or none if the last flash is over. Each wait is worked

@@ -18,7 +18,14 @@ pub fn show(edit app: App) {
   ui.column(height: :fill, padding: (1, 0), () => {
     header(app.progress)
     match app.stage {
-      :studying => study_screen(edit app)
+      :studying => study_screen(
+        edit app,
+        "Press one of these letters to see it blinked, or Enter to copy a message.",
+      )
+      :held_up => study_screen(
+        edit app,
+        "The lamp was held up, so that message doesn't count. Press Enter for another.",
+      )
       :copying(keys) => copy_screen(edit app, keys)
       :reviewing(_, _) if app.playback is some(playing) => replay_screen(edit app, playing)
       :reviewing(marked, change) => review_screen(edit app, marked, change)
@@ -45,13 +52,10 @@ fn header(state: Progress) {
   })
 }
 
-fn study_screen(edit app: App) {
+fn study_screen(edit app: App, hint: Str) {
   lamp_with_caption(app.playback)
   ui.column(height: :fill, () => chart(app.progress.known()))
-  ui.text(
-    "Press one of these letters to see it blinked, or Enter to copy a message.",
-    align: :center,
-  )
+  ui.text(hint, align: :center)
 
   on_letter(letter => app.demonstrate(letter, ui.elapsed()))
   if ui.is_pressed(:enter, help: "send me a message") { app.go_on(ui.elapsed()) }

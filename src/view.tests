@@ -148,3 +148,12 @@ test "a marked message can be watched again with its letters, and isn't marked t
   learner.press("\r")
   expect learner.sees("You copied") and learner.sees("★ ☆ ☆ ☆")
 }
+
+test "a message doesn't count if the lamp was held up for as long as a short flash" {
+  (late, is_dropped) = each((249ms, false), (250ms, true), (10m, true))
+  var learner = Learner.new()
+  learner.press("\r")
+  learner.session.advance(1s + late)
+  learner.render()
+  expect learner.sees("held up") == is_dropped and learner.watch().is_empty() == is_dropped
+}
