@@ -35,3 +35,21 @@ test "it says so if there's no terminal" {
   Terminal.attached = false
   expect main() == 1 and Log.lines.any(line => line.contains("can't use the terminal"))
 }
+
+test "it ends with the options to carry on with" {
+  run_as_written()
+  Env.arguments = ["--letters", "9", "--pause", "5", "--flash", "120"]
+  Stdin.after(1s, "\x1b")
+  expect main() == 0 and Stdout.out.contains("9 letters")
+  expect Stdout.out.ends_with(
+    "To carry on next time: flashlight --letters 9 --pause 5 --flash 120\n"
+  )
+}
+
+test "an option that's out of range is refused" {
+  run_as_written()
+  Env.arguments = [
+    each("--letters=2", "--letters=27", "--pause=2", "--pause=13", "--flash=49", "--flash=2001"),
+  ]
+  expect main() == 2 and Stdout.out.is_empty()
+}
