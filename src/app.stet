@@ -95,6 +95,8 @@ pub fn App.check_copy(edit self) {
   if @is_sending() { return }
 
   marked = Review.new(playing.transmission, keys)
+
+  // allow(slow-guard): It checks a message's dozen letters once.
   change = @progress.record(marked.score())
   @stage = :reviewing(marked, change)
   @playback = none

@@ -7,7 +7,7 @@ import ./vocabulary { Message }
 // Returns a saying, two words, or pairs of letters that can't be guessed. The message always
 // has `focus` in it, which is the letter to practice, and has `other` too unless it's a saying.
 pub fn message(known: [Letter], focus: Letter, other: Letter, edit rng: Rng) -> Message {
-  require known.has(focus) and known.has(other)
+  proved require known.has(focus) and known.has(other)
   claim every symbol in result { known.has(symbol.letter) }
   claim result.any(symbol => symbol.letter == focus)
 
@@ -22,7 +22,7 @@ pub fn message(known: [Letter], focus: Letter, other: Letter, edit rng: Rng) -> 
 }
 
 fn word(known: [Letter], wanted: Letter, is_scrambled: Bool, edit rng: Rng) -> Message {
-  require known.has(wanted)
+  proved require known.has(wanted)
   claim every symbol in result { known.has(symbol.letter) }
   claim result.any(symbol => symbol.letter == wanted)
 

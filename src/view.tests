@@ -157,3 +157,40 @@ test "a message doesn't count if the lamp was held up for as long as a short fla
   learner.render()
   expect learner.sees("held up") == is_dropped and learner.watch().is_empty() == is_dropped
 }
+
+test "a report that's too long for the screen scrolls" {
+  var learner = Learner.new(size: (80, 14))
+  learner.press("\r")
+  last = learner.message().size
+  _ = learner.watch()
+  learner.press("\r")
+  expect not learner.sees("{last} Missed")
+
+  for _ in 0..20 { learner.press("\x1b[B") }
+  expect learner.sees("{last} Missed")
+}
+
+type Step = enter | escape | space | backspace | letter(Letter) | wait(u16) | watch | resize(u8, u8)
+
+test "no keys, waits or sizes break the screen" (
+  steps: List<Step>,
+  letters: progress.LetterCount,
+  seed: u64,
+) {
+  var learner = Learner.new(letters, seed)
+  for step in steps.first_items(20) {
+    match step {
+      :enter => learner.press("\r")
+      :escape => learner.press("\x1b")
+      :space => learner.press(" ")
+      :backspace => learner.press("\x7f")
+      :letter(letter) => learner.press(letter.name)
+      :wait(ms) => learner.session.advance(Duration.from_ms(ms))
+      :watch => _ = learner.watch()
+      :resize(columns, rows) => learner.session.resize((columns % 100, rows % 30))
+    }
+
+    learner.render()
+    expect not (learner.app.stage is :copying(_) and learner.app.playback is none)
+  }
+}
