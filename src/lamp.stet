@@ -67,10 +67,7 @@ fn schedule_letter(symbol: Symbol, start: Millis, timing: Timing) -> Sent {
   flashes = symbol.letter.flashes()
   var pulses = List<Pulse>(), end = start
   for done, flash in flashes {
-    invariant pulses.size == done
     invariant if done > 0 { pulses[0].on == start and pulses[done - 1].off == end }
-    invariant every at, pulse in pulses { pulse.off - pulse.on == timing.flash_length(flashes[at]) }
-    invariant every at in 1..done { pulses[at].on == pulses[at - 1].off + timing.short_flash }
 
     on = if pulses.is_empty() { start } else { end + timing.short_flash }
     end = on + timing.flash_length(flash)

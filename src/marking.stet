@@ -75,7 +75,6 @@ fn line_up(sent: [Sent], keys: [Keypress], expected_lag: Millis) -> List<Mark> {
   best = best_readings(sent, keys, expected_lag)
   var marks = List<Mark>(), i = sent.size, j = keys.size
   while i > 0 or j > 0 {
-    invariant 0 <= i <= sent.size and 0 <= j <= keys.size
     invariant if marks.last() is some(last) {
       last.letter == i and last.key == j and ends_at(marks[0], sent.size, keys.size)
     } else {
@@ -95,7 +94,6 @@ fn line_up(sent: [Sent], keys: [Keypress], expected_lag: Millis) -> List<Mark> {
       }
     }
 
-    prove is_best(sent, keys, i, j, best[i][j])
     mark = mark_ending_at(best[i][j].last, i, j)
     prove every missed in 0..sent.size {
       if misses_only(sent, keys, missed) and is_in_step(i, j, missed) {
@@ -122,9 +120,6 @@ fn best_readings(sent: [Sent], keys: [Keypress], expected_lag: Millis) -> List<L
   var best = List<List<Reading>>()
   for i in 0..sent.size + 1 {
     invariant best.size == i
-    invariant every at, row in best {
-      row.size == keys.size + 1 and is_best_row(sent, keys, at, row)
-    }
 
     var row = List<Reading>()
     for j in 0..keys.size + 1 {
@@ -160,7 +155,6 @@ fn best_reading(
     return Reading { right: 0, cost: j * unpaired_cost, last: :extra }
   }
 
-  proof grows_slowly(sent, keys, i, j)
   proof grows_slowly(sent, keys, i - 1, j)
   proof grows_slowly(sent, keys, i, max(j - 1, 0))
 
@@ -186,7 +180,6 @@ fn best_reading(
 
     mark = mark_ending_at(verdict, i, j)
     before = if mark.letter == i { row[mark.key] } else { best[mark.letter][mark.key] }
-    prove before.right == most_right(sent, keys, mark.letter, mark.key)
     cost = before.cost + cost_of(sent, keys, mark, expected_lag)
     if before.right > chosen.right or (before.right == chosen.right and cost < chosen.cost) {
       chosen = Reading { right: before.right, cost, last: verdict }

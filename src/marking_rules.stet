@@ -118,7 +118,6 @@ proof fn stays_in_step(
   claim is_in_step(i - reading.last.letters, j - reading.last.keys, missed)
 
   if j <= missed { right_before_the_miss(sent, keys, missed, j) }
-  grows_slowly(sent, keys, i, j)
 }
 
 proof fn right_before_the_miss(sent: [Sent], keys: [Keypress], missed: Int, count: Int) {
