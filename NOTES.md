@@ -11,3 +11,14 @@
 4. A letter is only marked right if I typed that letter, and not before it began.
 5. I'm only told that I ran two letters together if what I typed is their flashes joined, and that I miscounted if it's one letter with flashes lost or added.
 6. New letters come one at a time, and pauses get shorter, only when I copy well. A pause is never shorter than Morse code's own, which is three short flashes.
+
+## Other rules
+- Letters are taught in the order E T A N I M S O R H D U C L P G W K F B Y V J X Q Z. There are no digits or punctuation.
+- A message is a camp saying, two words, or four random pairs of letters. It has the newest letter until the whole alphabet is learned. Unless it's a saying, it also has a letter that was fumbled in the last copy, if one was.
+- The pause between words is 7/3 of the pause between letters. Letters are never said to have run together across it.
+- The score is the letters that are right, out of those sent plus any extra keys. A star takes nine in ten, with every one of the newest letter right. Under six in ten lengthens the pause by one short flash, up to twelve. Stars are never lost.
+- Once Z has its four stars, each good copy shortens the pause.
+- The options that are printed at the end don't include stars, so a new run starts with none.
+- When there's no telling which of a double letter was missed, the first is blamed. When there's no telling which of several like flashes was lost, the last is named.
+- A message that's stopped with Esc doesn't count. Nor does one in which the lamp was held up for as long as a short flash, as by Ctrl-Z.
+- Keys that aren't letters, and pasted text, aren't part of a copy.
