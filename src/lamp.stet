@@ -28,6 +28,10 @@ pub data Sent { letter: Letter, starts_word: Bool, start: Millis, end: Millis, p
 
 pub type Transmission { pub readonly timing: Timing, pub readonly letters: List<Sent> }
   claim every sent in @letters { spells_its_letter(sent, @timing.short_flash) }
+  claim if @letters.first() is some(first) { first.start == lead_in }
+  claim every at in 1..@letters.size { follows_its_pause(@letters[at - 1], @letters[at], @timing) }
+
+  // No letter crowds the one before it, so no pause is shorter than Morse code's own.
   claim every at in 1..@letters.size {
     @letters[at].start - @letters[at - 1].end >= @timing.pause * @timing.short_flash
   }
@@ -47,6 +51,13 @@ spec fn spells_its_letter(sent: Sent, short: Int) -> Bool {
     and (every at in 1..pulses.size { pulses[at].on == pulses[at - 1].off + short })
 }
 
+// The dark before a letter is the pause. Before a word it's 7/3 of that, to the millisecond.
+spec fn follows_its_pause(before: Sent, sent: Sent, timing: Timing) -> Bool {
+  dark = sent.start - before.end
+  pause = timing.pause * timing.short_flash
+  if sent.starts_word { 3 * dark <= 7 * pause < 3 * (dark + 1) } else { dark == pause }
+}
+
 fn Timing.flash_length(self, flash: Flash) -> Millis {
   match flash {
     :short => @short_flash
@@ -62,7 +73,8 @@ fn Timing.pause_before(self, symbol: Symbol) -> Millis {
 
 fn schedule_letter(symbol: Symbol, start: Millis, timing: Timing) -> Sent {
   claim spells_its_letter(result, timing.short_flash)
-  claim result.letter == symbol.letter and result.start == start
+  claim result.letter == symbol.letter and result.starts_word == symbol.starts_word
+  claim result.start == start
 
   flashes = symbol.letter.flashes()
   var pulses = List<Pulse>(), end = start
@@ -79,7 +91,9 @@ fn schedule_letter(symbol: Symbol, start: Millis, timing: Timing) -> Sent {
 
 pub fn Transmission.new(message: [Symbol], timing: Timing) -> Transmission {
   claim result.timing == timing and result.letters.size == message.size
-  claim every at, sent in result.letters { sent.letter == message[at].letter }
+  claim every at, sent in result.letters {
+    sent.letter == message[at].letter and sent.starts_word == message[at].starts_word
+  }
 
   var letters = List<Sent>()
   for symbol in message {

@@ -32,4 +32,9 @@ test "the lamp changes just when it says that it will" (message: List<Symbol>, t
   expect changes == 2 * message.first_items(20).sum(symbol => symbol.letter.code.size)
 }
 
+test "the first letter of each word starts it, and no other does" {
+  message = parse_message(" Tea  at\nten ") else panic("not a message")
+  expect message.map(symbol => if symbol.starts_word { "^" } else { "." }).join("") == "^..^.^.."
+}
+
 expect parse_message("tent 7") is none
