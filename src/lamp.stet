@@ -1,4 +1,6 @@
 // When the lamp is lit. A message is scheduled in full before its first flash.
+part lamp_rules
+
 import ./morse { Flash, Letter }
 
 // Times are in milliseconds, and count from the start of the transmission.
@@ -110,13 +112,31 @@ pub fn Transmission.new(message: [Symbol], timing: Timing) -> Transmission {
 }
 
 pub fn Transmission.is_lit(self, time: Millis) -> Bool {
+  claim result == is_flash_due(self, time)
+
   @letters.any(sent => sent.pulses.any(pulse => pulse.on <= time < pulse.off))
 }
 
 // Returns when the lamp next goes on or off, or none if the last flash is over.
 pub fn Transmission.next_change(self, time: Millis) -> Millis? {
-  for sent in @letters {
-    for pulse in sent.pulses {
+  claim match result {
+    some(next) => is_next_change(self, time, next)
+    none => is_over(self, time)
+  }
+
+  for at, sent in @letters {
+    invariant every earlier in 0..at { @letters[earlier].end <= time }
+    invariant every earlier in 0..at {
+      every pulse in @letters[earlier].pulses { pulse.off <= time }
+    }
+
+    for index, pulse in sent.pulses {
+      invariant every earlier in 0..index { sent.pulses[earlier].off <= time }
+
+      proof stands_alone(self, at, index)
+      prove every between in time..pulse.on { not is_flash_due(self, between) }
+      prove every between in pulse.on..pulse.off { is_flash_due(self, between) }
+      prove is_flash_due(self, pulse.on) and not is_flash_due(self, pulse.off)
       if time < pulse.on { return pulse.on }
       if time < pulse.off { return pulse.off }
     }

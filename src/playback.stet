@@ -9,12 +9,18 @@ pub type Playback {
 }
 
 pub fn Playback.new(take transmission: Transmission, now: Duration) -> Playback {
+  claim result.transmission == transmission and result.started == now and result.shown == 0
+
   Playback { transmission, started: now }
 }
 
 pub fn Playback.time_at(self, now: Duration) -> Millis { (now - @started).ms() }
 
-pub fn Playback.advance(edit self, now: Duration) { @shown = @time_at(now) }
+pub fn Playback.advance(edit self, now: Duration) {
+  claim self == Playback { ..old self, shown: (now - @started).ms() }
+
+  @shown = @time_at(now)
+}
 
 // Whether the lamp's next change is so overdue that a whole flash could have been skipped, as it
 // may be after the program was suspended.
@@ -23,11 +29,20 @@ pub fn Playback.is_overdue(self, now: Duration) -> Bool {
   @time_at(now) - due >= @transmission.timing.short_flash
 }
 
-pub fn Playback.is_lit(self) -> Bool { @transmission.is_lit(@shown) }
+pub fn Playback.is_lit(self) -> Bool {
+  claim result == lamp.is_flash_due(@transmission, @shown)
+
+  @transmission.is_lit(@shown)
+}
 
 // Returns how long until the lamp changes, or none if the last flash is over. Each wait is worked
 // out from the schedule, so a timer that's late doesn't delay the flashes after it.
 pub fn Playback.next_wait(self) -> Duration? {
+  claim match @transmission.next_change(@shown) {
+    some(next) => result == Duration.from_ms(next - @shown)
+    none => result is none
+  }
+
   Duration.from_ms(try @transmission.next_change(@shown) - @shown)
 }
 
