@@ -43,6 +43,18 @@ fn App.play(edit self, message: [Symbol], now: Duration) {
 
 // Call this when the lamp is due to change. The learner isn't marked on flashes that never showed.
 pub fn App.tick(edit self, now: Duration) {
+  claim if old @playback is some(playing) {
+    if old @stage is :copying(_) and playing.is_overdue(now) {
+      @stage is :held_up and @playback is none
+    } else {
+      @stage == old @stage
+        and @playback is some(moved)
+        and moved.transmission == playing.transmission
+        and moved.started == playing.started
+        and moved.shown == (now - playing.started).ms()
+    }
+  }
+
   if @stage is :copying(_) and @playback is some(playing) and playing.is_overdue(now) {
     @stage = :held_up
     @playback = none

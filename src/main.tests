@@ -46,6 +46,17 @@ test "it ends with the options to carry on with" {
   )
 }
 
+test "--flash sets how fast the lamp blinks" {
+  // A is pressed after a second, so its flashes begin at 2 s and 4 s.
+  (stop_at, flashes) = each((1990ms, 0), (2010ms, 1), (3990ms, 1), (4010ms, 2))
+  run_as_written()
+  Env.arguments = ["--flash", "1000"]
+  Stdin.after(1s, "a")
+  Signals.after(stop_at, :term)
+  _ = main()
+  expect Stdout.out.utf8_lossy().count("▄████████▄") == flashes
+}
+
 test "an option that's out of range is refused" {
   run_as_written()
   Env.arguments = [

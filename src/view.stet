@@ -2,6 +2,7 @@
 import extra/term_ui as ui
 import extra/tui { Run, Style }
 import ./app { App }
+import ./lamp
 import ./marking { Keypress }
 import ./morse { Letter }
 import ./playback { Playback }
@@ -15,6 +16,9 @@ const chart_cell_width = 11
 
 // This runs again after every key or timer, so the state only changes inside a handler.
 pub fn show(edit app: App) {
+  // On every screen, the lamp is drawn lit just when the schedule has a flash.
+  claim before scene.draw(_, is_lit) { is_lit == is_flash_due(old app.playback) }
+
   ui.column(height: :fill, padding: (1, 0), () => {
     header(app.progress)
     match app.stage {
@@ -35,6 +39,10 @@ pub fn show(edit app: App) {
   })
 
   if app.playback is some(playing) and is_lamp_due(playing) { app.tick(ui.elapsed()) }
+}
+
+spec fn is_flash_due(playback: Playback?) -> Bool {
+  playback is some(playing) and lamp.is_flash_due(playing.transmission, playing.shown)
 }
 
 fn is_lamp_due(playing: Playback) -> Bool {

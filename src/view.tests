@@ -7,8 +7,9 @@ fn Learner.new(
   letters: progress.LetterCount = 3,
   seed: u64 = 1,
   size: (Int, Int) = (80, 24),
+  timing: lamp.Timing = lamp.Timing { short_flash: 250, pause: 12 },
 ) -> Learner {
-  app = App.new(Progress.new(letters, 12), 250, seed)
+  app = App.new(Progress.new(letters, timing.pause), timing.short_flash, seed)
   var learner = Learner { app, session: ui.Session.new(size), frame: Frame.new(size) }
   learner.render()
   learner
@@ -26,16 +27,23 @@ fn Learner.press(edit self, keys: Str) {
 
 fn Learner.sees(self, text: Str) -> Bool { @frame.text().contains(text) }
 
-// Waits for the lamp to finish, and returns how long each flash was on the screen.
-fn Learner.watch(edit self) -> List<Duration> {
-  var flashes = List<Duration>()
+type Glimpse = lit(Duration) | dark(Duration)
+
+// Waits for the lamp to finish, and returns what was on the screen until then.
+fn Learner.glimpses(edit self) -> List<Glimpse> {
+  var seen = List<Glimpse>()
   while @session.next_timeout() is some(wait) {
-    if @sees("████") { flashes.push(wait) }
+    seen.push(if @sees("████") { :lit(wait) } else { :dark(wait) })
     @session.advance(wait)
     @render()
   }
 
-  flashes
+  seen
+}
+
+// Waits for the lamp to finish, and returns how long each flash was on the screen.
+fn Learner.watch(edit self) -> List<Duration> {
+  @glimpses().filter_map(seen => if seen is :lit(length) { length } else { none })
 }
 
 // The letters of the message that's being sent.
@@ -89,6 +97,35 @@ test "a message is blinked without giving it away, and marked at Enter" {
 
   learner.press("{message}\r")
   expect learner.sees("You copied {message.size} of {message.size}") and learner.sees("★ ☆ ☆ ☆")
+}
+
+test "the screen shows every flash and every dark of a message for its time" (
+  letters: progress.LetterCount,
+  seed: u64,
+  timing: lamp.Timing,
+) {
+  var learner = Learner.new(letters, seed, timing: timing)
+  learner.press("\r")
+  playing = learner.app.playback else panic("nothing is being sent")
+  short = Duration.from_ms(timing.short_flash)
+  word_pause = Duration.from_ms(timing.short_flash * timing.pause * 7 / 3)
+  var expected = List<Glimpse>()
+  for sent in playing.transmission.letters {
+    pause = if expected.is_empty() {
+      1s
+    } else if sent.starts_word {
+      word_pause
+    } else {
+      short * timing.pause
+    }
+
+    for at, mark in sent.letter.code.bytes {
+      expected.push(:dark(if at == 0 { pause } else { short }))
+      expected.push(:lit(if mark == '-' { short * 3 } else { short }))
+    }
+  }
+
+  expect learner.glimpses() == expected and not learner.sees("█")
 }
 
 test "typing during a flash doesn't change its length" {
