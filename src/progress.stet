@@ -1,4 +1,6 @@
 // How far the learner has come: which letters they know, and how long a pause they need.
+part progress_rules
+
 import random { Rng }
 import ./lamp { Pause }
 import ./morse { Letter }
@@ -24,8 +26,13 @@ pub type Progress {
   shaky: List<Letter> = [],       // Fumbled in the last copy.
 }
   claim every letter in @shaky { Int(letter) < @letters }
+  claim if @stars == stars_per_letter { @letters == all_letters }
 
-pub fn Progress.new(letters: LetterCount, pause: Pause) -> Progress { Progress { letters, pause } }
+pub fn Progress.new(letters: LetterCount, pause: Pause) -> Progress {
+  claim result.letters == letters and result.pause == pause and result.stars == 0
+
+  Progress { letters, pause }
+}
 
 pub fn Progress.known(self) -> List<Letter> {
   claim every letter: Letter { result.has(letter) == (Int(letter) < @letters) }
@@ -41,6 +48,8 @@ pub fn Progress.has_learned_all(self) -> Bool { @stars == stars_per_letter }
 // Returns the letter that the next message must have, and a second one to work in.
 pub fn Progress.letters_to_practice(self, edit rng: Rng) -> (Letter, Letter) {
   claim Int(result.0) < @letters and Int(result.1) < @letters
+  claim if @stars < 4 { Int(result.0) == @letters - 1 }
+  claim @shaky.is_empty() or @shaky.has(result.0) or @shaky.has(result.1)
 
   any_known = Letter.all[rng.below(@letters)]
   weak = if @shaky.is_empty() {
@@ -55,6 +64,10 @@ pub fn Progress.letters_to_practice(self, edit rng: Rng) -> (Letter, Letter) {
 pub fn Progress.record(edit self, score: Score) -> Change {
   require score.fumbled.all(letter => Int(letter) < @letters)
 
+  claim follows_from(old self, score, self)
+  claim is_reported(old self, result, self)
+  claim @shaky == score.fumbled
+
   // Letters come one at a time, and are never taken away.
   claim @letters == old @letters + if result is :new_letter(_) { 1 } else { 0 }
   claim (@pause - old @pause).abs() <= 1
@@ -62,6 +75,12 @@ pub fn Progress.record(edit self, score: Score) -> Change {
   // Nothing gets harder for a learner who got less than nine in ten right, and never in two ways.
   claim if 10 * score.right < 9 * score.out_of { @letters == old @letters and @pause >= old @pause }
   claim @letters == old @letters or @pause == old @pause
+
+  // No star is taken away, and nothing gets harder until the newest letter has been copied.
+  claim stars_earned(self) >= stars_earned(old self)
+  claim if old @stars < 4 and score.fumbled.has(old @newest()) {
+    @letters == old @letters and @pause >= old @pause
+  }
 
   @shaky = score.fumbled
   if 10 * score.right < 6 * score.out_of and @pause < lamp.longest_pause {

@@ -42,3 +42,15 @@ test "the next message practices the newest letter, and one that was just fumble
   _ = progress.record(Score { right: 7, out_of: 8, fumbled: [:m] })
   expect progress.letters_to_practice(edit rng) == (:h, :m)
 }
+
+test "once every letter is learned, a fumbled one is practiced in place of Z" (seed: u32) {
+  var progress = Progress.new(26, 7), rng = random.new(seed)
+  for _ in 0..4 { _ = progress.record(perfect) }
+  _ = progress.record(Score { right: 7, out_of: 8, fumbled: [:m] })
+  expect progress.letters_to_practice(edit rng).0 == :m
+}
+
+test "the letters are taught in their order" {
+  known = Progress.new(26, 12).known()
+  expect known.map(letter => letter.capital()).join("") == "ETANIMSORHDUCLPGWKFBYVJXQZ"
+}
