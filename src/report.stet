@@ -71,7 +71,7 @@ fn show_line(line: [Column]) {
 // A mistake is labeled with `number`, and the flashes that went wrong are highlighted.
 fn column_for(marked: Review, mark: Mark, number: Size) -> Column {
   sent = marked.sent_for(mark)
-  sent_letters = sent.map(each_sent => each_sent.letter)
+  sent_letters = marked.letters_for(mark)
   typed = marked.typed_for(mark)
   (sent_faults, typed_faults) = faulty_flashes(marked, mark)
   style = if mark.verdict is :right { good } else { bad }
@@ -123,7 +123,7 @@ fn patterns(letters: [Letter], faults: [Size]) -> List<Run> {
 
 // Returns none for a letter that's right.
 fn explain(marked: Review, mark: Mark) -> Text? {
-  sent = marked.sent_for(mark).map(each_sent => each_sent.letter)
+  sent = marked.letters_for(mark)
   typed = marked.typed_for(mark)
   reading = "you read {listed(sent)} as {listed(typed)}"
   match mark.verdict {

@@ -1,0 +1,20 @@
+import ./lamp { Timing }
+
+// The keys all come after the last flash.
+fn score_of(text: Str, typed: Str) -> Score {
+  message = lamp.parse_message(text) else panic("not a message")
+  transmission = Transmission.new(message, Timing { short_flash: 250, pause: 3 })
+  at = transmission.letters[message.size - 1].end
+  letters = typed.char_list().filter_map(char => Letter.from_char(char))
+  Review.new(transmission, letters.map(letter => Keypress { letter, at })).score()
+}
+
+test score_of {
+  "mist", "mist"  => Score { right: 4, out_of: 4, fumbled: [] }
+  "mist", "mst"   => Score { right: 3, out_of: 4, fumbled: [:i] }
+  "mist", "miht"  => Score { right: 3, out_of: 4, fumbled: [:s] }
+  "mist", "miv"   => Score { right: 2, out_of: 4, fumbled: [:s, :t] }
+  "mist", "ttist" => Score { right: 3, out_of: 4, fumbled: [:m] }
+  "mist", "miqst" => Score { right: 4, out_of: 5, fumbled: [] }
+  "mist", ""      => Score { right: 0, out_of: 4, fumbled: [:m, :i, :s, :t] }
+}
