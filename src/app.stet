@@ -1,5 +1,7 @@
 // The state of the trainer, and what the learner can do to it. It knows nothing about the screen,
 // and the caller says what time it is.
+part app_rules
+
 import random { Rng }
 import ./compose
 import ./lamp { ShortFlash, Symbol, Timing, Transmission }
@@ -26,15 +28,29 @@ pub type App {
   claim if @playback is some(playing) { is_introduced(playing.transmission, @progress) }
   claim if @stage is :reviewing(marked, _) { is_introduced(marked.transmission, @progress) }
 
-spec fn is_introduced(transmission: Transmission, state: Progress) -> Bool {
-  every sent in transmission.letters { Int(sent.letter) < state.letters }
-}
+  // What's being copied is never empty, and is sent at the learner's own speed and pause.
+  claim if @stage is :copying(_) {
+    @playback is some(playing)
+      and playing.transmission.letters.size > 0
+      and playing.transmission.timing
+        == Timing { short_flash: @short_flash, pause: @progress.pause }
+  }
+
+  // Whatever the learner does, only a finished copy counts, and only a good one makes things
+  // harder.
+  claim every method {
+    @progress == old @progress or has_marked_copy(old self, self)
+  }
+  claim every method {
+    if has_moved_on(old @progress, @progress) { is_good_copy(old self) }
+  }
 
 pub fn App.new(take progress: Progress, short_flash: ShortFlash, seed: u64) -> App {
   App { progress, short_flash, rng: random.new(seed) }
 }
 
 fn App.play(edit self, message: [Symbol], now: Duration) {
+  proved require message.size > 0
   proved require every symbol in message { Int(symbol.letter) < @progress.letters }
 
   timing = Timing { short_flash: @short_flash, pause: @progress.pause }
@@ -91,20 +107,46 @@ pub fn App.go_on(edit self, now: Duration) {
 }
 
 pub fn App.type_letter(edit self, letter: Letter, now: Duration) {
+  claim @playback == old @playback
+  claim if old @stage is :copying(keys) and @playback is some(playing) {
+    @stage is :copying(typed)
+      and typed == keys + [Keypress { letter, at: (now - playing.started).ms() }]
+  }
+
   if edit @stage is :copying(keys) and @playback is some(playing) {
     keys.push(Keypress { letter, at: playing.time_at(now) })
   }
 }
 
 pub fn App.erase_letter(edit self) {
+  claim @playback == old @playback
+  claim if old @stage is :copying(keys) {
+    @stage is :copying(typed) and typed == keys[..max(keys.size - 1, 0)]
+  }
+
   if edit @stage is :copying(keys) { _ = keys.pop() }
 }
 
 // Marks the copy, once the last flash is over.
 pub fn App.check_copy(edit self) {
+  claim if old @stage is :copying(_) and not (old self).is_sending() {
+    has_marked_copy(old self, self)
+  }
+
+  // A perfect copy always earns a star, until there are none left to earn.
+  claim if is_perfect_copy(old self) {
+    progress.stars_earned(@progress) == min(progress.stars_earned(old @progress) + 1, 4 * 26)
+  }
+
   :copying(keys) = @stage else return
   playing = @playback else return
   if @is_sending() { return }
+
+  prove if is_perfect_copy(self) {
+    review.letters_copied(playing.transmission, keys) == keys.size
+  } by {
+    marking.all_are_right(playing.transmission.letters, keys, keys.size)
+  }
 
   marked = Review.new(playing.transmission, keys)
 

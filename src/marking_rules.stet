@@ -117,12 +117,17 @@ proof fn stays_in_step(
   claim reading.last is :right or (reading.last is :missed and i - 1 <= missed)
   claim is_in_step(i - reading.last.letters, j - reading.last.keys, missed)
 
-  if j <= missed { right_before_the_miss(sent, keys, missed, j) }
+  if j <= missed { all_are_right(sent, keys, j) }
 }
 
-proof fn right_before_the_miss(sent: [Sent], keys: [Keypress], missed: Int, count: Int) {
-  require misses_only(sent, keys, missed) and 0 <= count <= missed and count <= keys.size
+// The first `count` keys copy the first `count` letters, one for one.
+pub spec fn starts_right(sent: [Sent], keys: [Keypress], count: Int) -> Bool {
+  0 <= count <= min(sent.size, keys.size) and every at in 0..count { copies(keys[at], sent[at]) }
+}
+
+pub proof fn all_are_right(sent: [Sent], keys: [Keypress], count: Int) {
+  require starts_right(sent, keys, count)
   claim most_right(sent, keys, count, count) == count
 
-  if count > 0 { right_before_the_miss(sent, keys, missed, count - 1) }
+  if count > 0 { all_are_right(sent, keys, count - 1) }
 }

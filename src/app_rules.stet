@@ -1,0 +1,47 @@
+// How a copy and the learner's progress go together. None of this is run.
+part of app
+
+spec fn is_introduced(transmission: Transmission, state: Progress) -> Bool {
+  every sent in transmission.letters { Int(sent.letter) < state.letters }
+}
+
+// The message had ended. The keys that were typed have been marked against it, and their score has
+// been recorded.
+spec fn has_marked_copy(before: App, after: App) -> Bool {
+  before.stage is :copying(keys)
+    and before.playback is some(playing)
+    and lamp.is_over(playing.transmission, playing.shown)
+    and after.stage is :reviewing(marked, change)
+    and marked.transmission == playing.transmission
+    and marked.keys == keys
+    and progress.is_reported(before.progress, change, after.progress)
+    and any score: progress.Score {
+      review.is_score_of(marked, score)
+        and progress.follows_from(before.progress, score, after.progress)
+    }
+}
+
+// There's a new star, a new letter or a shorter pause.
+spec fn has_moved_on(before: Progress, after: Progress) -> Bool {
+  after.stars > before.stars or after.letters > before.letters or after.pause < before.pause
+}
+
+// The keys copy nine in ten of the letters that were sent, and they aren't buried in wrong keys.
+spec fn is_good_copy(state: App) -> Bool {
+  :copying(keys) = state.stage else return false
+  playing = state.playback else return false
+  copied = review.letters_copied(playing.transmission, keys)
+  copied > 0
+    and 10 * copied >= 9 * playing.transmission.letters.size
+    and 9 * (keys.size - copied) <= 2 * copied
+}
+
+// The message has ended, and there's the right key for each letter and no other.
+spec fn is_perfect_copy(state: App) -> Bool {
+  :copying(keys) = state.stage else return false
+  playing = state.playback else return false
+  sent = playing.transmission.letters
+  lamp.is_over(playing.transmission, playing.shown)
+    and keys.size == sent.size
+    and marking.starts_right(sent, keys, keys.size)
+}
