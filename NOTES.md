@@ -6,7 +6,7 @@
 
 ## Rules that must always hold
 1. A long flash is scheduled for exactly three times as long as a short one, at any speed.
-2. I'm only sent letters that I've been introduced to.
+2. I'm only sent letters that I've been introduced to. A letter that I earn is blinked by itself, to its end, before my next message, whichever keys I press.
 3. If I miss one letter, the letters that I copy correctly after it are still marked right, however far behind I type.
 4. A letter is only marked right if I typed that letter, and not before it began.
 5. I'm only told that I ran two letters together if what I typed is their flashes joined, and that I miscounted if it's one letter with flashes lost or added.
@@ -14,6 +14,7 @@
 
 ## Other rules
 - Letters are taught in the order E T A N I M S O R H D U C L P G W K F B Y V J X Q Z. There are no digits or punctuation.
+- The letters that a run starts with are on the chart, and are only blinked if asked for. Enter does nothing while a new letter is being blinked. If that blink is cut short or held up, the next Enter starts it again.
 - A message is a camp saying, two words, or four random pairs of letters. It has the newest letter until the whole alphabet is learned. Unless it's a saying, it also has a letter that was fumbled in the last copy, if one was.
 - The pause between words is 7/3 of the pause between letters. Letters are never said to have run together across it.
 - The score is the letters that are right, out of those sent plus any extra keys. A star takes nine in ten, with every one of the newest letter right. Under six in ten lengthens the pause by one short flash, up to twelve. Stars are never lost.

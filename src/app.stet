@@ -21,6 +21,7 @@ pub type App {
   pub readonly progress: Progress,
   pub readonly stage: Stage = :studying,
   pub readonly playback: Playback? = none,
+  pub readonly unseen: Letter? = none,  // A new letter that hasn't yet been blinked to its end.
   short_flash: ShortFlash,
   rng: Rng,
 }
@@ -45,6 +46,17 @@ pub type App {
     if has_moved_on(old @progress, @progress) { is_good_copy(old self) }
   }
 
+  // No message is sent between earning a letter and seeing it blinked.
+  claim if @unseen is some(letter) {
+    Int(letter) == @progress.letters - 1 and @stage is not :copying(_)
+  }
+  claim every method {
+    if @progress.letters > old @progress.letters { @unseen is not none }
+  }
+  claim every method {
+    if old @unseen is some(letter) { @unseen == letter or has_blinked(self, letter) }
+  }
+
 pub fn App.new(take progress: Progress, short_flash: ShortFlash, seed: u64) -> App {
   App { progress, short_flash, rng: random.new(seed) }
 }
@@ -57,11 +69,14 @@ fn App.play(edit self, message: [Symbol], now: Duration) {
   @playback = Playback.new(Transmission.new(message, timing), now)
 }
 
-// Call this when the lamp is due to change. The learner isn't marked on flashes that never showed.
+// Call this when the lamp is due to change. The learner isn't marked on flashes that never showed,
+// or taken to have seen a new letter by them.
 pub fn App.tick(edit self, now: Duration) {
   claim if old @playback is some(playing) {
     if old @stage is :copying(_) and playing.is_overdue(now) {
       @stage is :held_up and @playback is none
+    } else if (old self).is_introducing() and playing.is_overdue(now) {
+      @unseen == old @unseen and @playback is none
     } else {
       @stage == old @stage
         and @playback is some(moved)
@@ -71,12 +86,22 @@ pub fn App.tick(edit self, now: Duration) {
     }
   }
 
-  if @stage is :copying(_) and @playback is some(playing) and playing.is_overdue(now) {
+  is_overdue = @playback is some(playing) and playing.is_overdue(now)
+  if is_overdue and @stage is :copying(_) {
     @stage = :held_up
     @playback = none
   }
 
+  if is_overdue and @is_introducing() { @playback = none }
   if edit @playback is some(playing) { playing.advance(now) }
+  if @is_introducing() and not @is_sending() { @unseen = none }
+}
+
+// Whether the lamp is showing a new letter that the learner has yet to see.
+pub fn App.is_introducing(self) -> Bool {
+  playing = @playback else return false
+  [only] = playing.transmission.letters else return false
+  @stage is :studying and @unseen == only.letter
 }
 
 pub fn App.is_sending(self) -> Bool {
@@ -98,7 +123,10 @@ pub fn App.demonstrate(edit self, letter: Letter, now: Duration) {
 
 // Sends the next message, unless there's a new letter to show first.
 pub fn App.go_on(edit self, now: Duration) {
-  if @stage is :reviewing(_, :new_letter(letter)) { return @demonstrate(letter, now) }
+  claim if old @unseen is none { @stage == :copying([]) } else { @is_introducing() }
+
+  if @is_introducing() { return }
+  if @unseen is some(letter) { return @demonstrate(letter, now) }
 
   (focus, other) = @progress.letters_to_practice(edit @rng)
   message = compose.message(@progress.known(), focus, other, edit @rng)
@@ -154,6 +182,7 @@ pub fn App.check_copy(edit self) {
   change = @progress.record(marked.score())
   @stage = :reviewing(marked, change)
   @playback = none
+  if change is :new_letter(letter) { @unseen = letter }
 }
 
 // Blinks the message that was just marked again.

@@ -5,6 +5,15 @@ spec fn is_introduced(transmission: Transmission, state: Progress) -> Bool {
   every sent in transmission.letters { Int(sent.letter) < state.letters }
 }
 
+// The lamp has just blinked this letter by itself, to its end, on the screen that has the chart.
+spec fn has_blinked(state: App, letter: Letter) -> Bool {
+  playing = state.playback else return false
+  state.stage is :studying
+    and playing.transmission.letters is [only]
+    and only.letter == letter
+    and lamp.is_over(playing.transmission, playing.shown)
+}
+
 // The message had ended. The keys that were typed have been marked against it, and their score has
 // been recorded.
 spec fn has_marked_copy(before: App, after: App) -> Bool {

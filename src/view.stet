@@ -22,10 +22,7 @@ pub fn show(edit app: App) {
   ui.column(height: :fill, padding: (1, 0), () => {
     header(app.progress)
     match app.stage {
-      :studying => study_screen(
-        edit app,
-        "Press one of these letters to see it blinked, or Enter to copy a message.",
-      )
+      :studying => study_screen(edit app, study_hint(app))
       :held_up => study_screen(
         edit app,
         "The lamp was held up, so that message doesn't count. Press Enter for another.",
@@ -60,13 +57,24 @@ fn header(state: Progress) {
   })
 }
 
+fn study_hint(app: App) -> Text {
+  match app.unseen {
+    none => "Press one of these letters to see it blinked, or Enter to copy a message."
+    some(letter) if app.is_introducing() =>
+      "Watch the lamp. This is your new letter, {letter.capital()}."
+    some(letter) =>
+      "Press Enter to see your new letter, {letter.capital()}, before the next message."
+  }
+}
+
 fn study_screen(edit app: App, hint: Str) {
   lamp_with_caption(app.playback)
   ui.column(height: :fill, () => chart(app.progress.known()))
   ui.text(hint, align: :center)
 
   on_letter(letter => app.demonstrate(letter, ui.elapsed()))
-  if ui.is_pressed(:enter, help: "send me a message") { app.go_on(ui.elapsed()) }
+  next = if app.unseen is none { "send me a message" } else { "see the new letter" }
+  if not app.is_introducing() and ui.is_pressed(:enter, help: next) { app.go_on(ui.elapsed()) }
   if ui.is_pressed(:escape, help: "quit") { ui.quit() }
 }
 

@@ -165,6 +165,68 @@ test "a new letter is shown and blinked before any message has it" {
   expect learner.message().contains("n")
 }
 
+// The learner has just been told about N.
+fn learner_with_new_letter() -> Learner {
+  var learner = Learner.new()
+  for _ in 0..4 { learner.copy_perfectly() }
+  learner
+}
+
+// Presses Enter, and expects N to be blinked. The next Enter has to send a message that has it.
+fn Learner.expect_blink_then_message(edit self) {
+  @press("\r")
+  expect @watch() == [750ms, 250ms] and @sees("A • –      N – •")
+  @press("\r")
+  expect @app.stage is :copying(_) and @message().contains("n")
+}
+
+test "going to the chart with Esc doesn't skip a new letter's blink" {
+  var learner = learner_with_new_letter()
+  learner.press("\x1b")
+  expect learner.sees("N – •") and learner.sees("Press Enter to see your new letter, N")
+  expect learner.watch().is_empty()
+  learner.expect_blink_then_message()
+}
+
+test "pressing Enter twice doesn't skip a new letter's blink" {
+  var learner = learner_with_new_letter()
+  learner.press("\r\r")
+  expect learner.sees("This is your new letter, N") and learner.watch() == [750ms, 250ms]
+}
+
+test "a new letter can be blinked by its own key" {
+  var learner = learner_with_new_letter()
+  learner.press("\x1b")
+  learner.press("n")
+  expect learner.watch() == [750ms, 250ms]
+  learner.press("\r")
+  expect learner.app.stage is :copying(_)
+}
+
+test "a new letter is blinked again if another letter cut it short" {
+  var learner = learner_with_new_letter()
+  learner.press("\ra")
+  expect learner.watch() == [250ms, 750ms]
+  learner.expect_blink_then_message()
+}
+
+test "a new letter is blinked again if the lamp was held up" {
+  var learner = learner_with_new_letter()
+  learner.press("\r")
+  learner.session.advance(each(1250ms, 10m))
+  learner.render()
+  expect learner.watch().is_empty()
+  learner.expect_blink_then_message()
+}
+
+test "watching the last message again doesn't stand in for a new letter's blink" {
+  var learner = learner_with_new_letter()
+  learner.press(" ")
+  expect not learner.watch().is_empty()
+  learner.press("\r")
+  learner.expect_blink_then_message()
+}
+
 test "typing every letter over and over earns nothing" {
   var learner = Learner.new()
   learner.press("\r")
