@@ -1,6 +1,9 @@
+import random
 import extra/tui { Frame }
-import ./lamp { Timing, Transmission }
+import ./compose
+import ./lamp { Millis, Sent, Symbol, Timing, Transmission }
 import ./marking { Keypress }
+import ./progress
 
 // The keys all come a second after the last flash.
 fn review_of(text: Str, typed: Str) -> Review {
@@ -68,4 +71,145 @@ test "any letter read as any other can be shown" {
       expect render(review_of(sent.name, typed.name)).text().contains("✗1") == (sent != typed)
     }
   }
+}
+
+// The tests below make one known mistake in a copy. They work from the letters' codes as text, so
+// that they share nothing with slip.stet.
+type Kind = lost_flash | added_flash | wrong_length | run_together | split | missed | extra
+
+// The learner typed `typed` for `count` letters from position `at`. What they're told has to start
+// with `words`.
+data Mistake { at: Size, count: Size, typed: List<Letter>, words: Text }
+
+fn has_one_more_flash(longer: Str, shorter: Str) -> Bool {
+  for at in 0..longer.size {
+    if "{longer[..at]}{longer[at + 1..]}" == shorter { return true }
+  }
+
+  false
+}
+
+fn differs_in_one_flash(code: Str, other: Str) -> Bool {
+  if code.size != other.size { return false }
+  var differences = 0
+  for at, mark in code.bytes {
+    if mark != other[at] { differences += 1 }
+  }
+
+  differences == 1
+}
+
+// Returns every mistake of this kind that could begin at this position.
+fn mistakes_at(message: [Symbol], at: Size, kind: Kind) -> List<Mistake> {
+  sent = message[at].letter
+  if kind is :missed {
+    return [
+      Mistake { at, count: 1, typed: [], words: "Missed: you typed nothing for {sent.capital()}." },
+    ]
+  }
+
+  var found = List<Mistake>()
+  for key in Letter.all {
+    reading = "you read {sent.capital()} as {key.capital()}"
+    (count, typed, words): (Size, List<Letter>, Text) = match kind {
+      :lost_flash if has_one_more_flash(sent.code, key.code) =>
+        (1, [key], "Miscounted: {reading}, and lost")
+      :added_flash if has_one_more_flash(key.code, sent.code) =>
+        (1, [key], "Miscounted: {reading}, but")
+      :wrong_length if differs_in_one_flash(sent.code, key.code) =>
+        (1, [key], "Wrong length: {reading},")
+      :run_together => {
+        next = message.get(at + 1) else continue
+        if next.starts_word or key.code != "{sent.code}{next.letter.code}" { continue }
+        (
+          2,
+          [key],
+          "Run together: you read {sent.capital()} and {next.letter.capital()} as {key.capital()}.",
+        )
+      }
+      :split => {
+        rest = Letter.all.first_where(other => "{key.code}{other.code}" == sent.code) else continue
+        (1, [key, rest], "Split: {reading} and {rest.capital()}.")
+      }
+      :extra if key != sent => (1, [sent, key], "Extra: {key.capital()} ")
+      else => continue
+    }
+
+    found.push(Mistake { at, count, typed, words })
+  }
+
+  found
+}
+
+// Each key comes `lag` after the last flash that it stands for.
+fn keys_with(mistake: Mistake, sent: [Sent], lag: Millis) -> List<Keypress> {
+  after = mistake.at + mistake.count
+  sent[..mistake.at].map(copied => Keypress { letter: copied.letter, at: copied.end + lag })
+    + mistake.typed.map(letter => Keypress { letter, at: sent[after - 1].end + lag })
+    + sent[after..].map(copied => Keypress { letter: copied.letter, at: copied.end + lag })
+}
+
+// A miss in a double letter is blamed on the first, if its key came after the second had begun.
+fn letter_to_blame(missed: Size, sent: [Sent], lag: Millis) -> Size {
+  var at = missed
+  while at > 0
+      and sent[at - 1].letter == sent[at].letter
+      and sent[at - 1].end + lag >= sent[at].start {
+    at -= 1
+  }
+
+  at
+}
+
+test "one mistake in a real message, at a steady lag, is the one that's reported" (
+  count: progress.LetterCount,
+  seed: u64,
+  timing: Timing,
+  lag: u16,
+) {
+  var rng = random.new(seed)
+  known = Letter.all[..count]
+  message = compose.message(known, known[count - 1], known[rng.below(count)], edit rng)
+  transmission = Transmission.new(message, timing)
+  for kind in Kind.all {
+    var possible = List<Mistake>()
+    for at in 0..message.size { possible.append(mistakes_at(message, at, kind)) }
+    mistake = rng.choice(possible) else continue
+
+    marked = Review.new(transmission, keys_with(mistake, transmission.letters, lag))
+    wrong = marked.marks.filter(mark => mark.verdict is not :right)
+    expect wrong.size == 1
+    expect (explain(marked, wrong[0]) else "").starts_with(mistake.words)
+    expect wrong[0].letter == match kind {
+      :missed => letter_to_blame(mistake.at, transmission.letters, lag)
+      :extra => mistake.at + 1
+      else => mistake.at
+    }
+  }
+}
+
+test "any two letters that make a third are told from a miscount, even beside their own letters" {
+  var tried = 0
+  for first in Letter.all {
+    for second in Letter.all {
+      whole =
+        Letter.all.first_where(letter => letter.code == "{first.code}{second.code}") else continue
+      for beside in [first, second, whole] {
+        sent = "{beside.name}{first.name}{second.name}{beside.name}"
+        expect explanations(sent, "{beside.name}{whole.name}{beside.name}")
+          == "Run together: you read {first.capital()} and {second.capital()} as {whole.capital()}. You saw every flash, but not the pause."
+
+        // The same key for the first letter alone is a miscount.
+        miscounted = explanations(sent, "{beside.name}{whole.name}{second.name}{beside.name}")
+        expect miscounted.starts_with(
+          "Miscounted: you read {first.capital()} as {whole.capital()}, but"
+        ) and miscounted.lines().size == 1
+      }
+
+      tried += 1
+    }
+  }
+
+  // A letter of n flashes can be cut in n - 1 places.
+  expect tried == 4 * 1 + 8 * 2 + 12 * 3
 }
