@@ -3,13 +3,14 @@
 ## Open questions
 - SPEC.md doesn't say whether progress is kept between runs. The program touches no files, so it prints the options to carry on with when it ends. Should it save them?
 - SPEC.md doesn't say how much lag to allow. There's no limit: a learner may type the whole message after its last flash. The price is that a wrong key which happens to match an earlier, missed letter is taken as a late copy of that letter.
+- A key that's two letters' flashes joined, such as S for I and E, could also be a miscount of the first and a miss of the second. If it came after the second began, it's taken as run together, even when the learner's steady lag points to the first. Should lag outweigh the simpler explanation?
 
 ## Rules that must always hold
 1. A long flash is scheduled for exactly three times as long as a short one, at any speed.
 2. I'm only sent letters that I've been introduced to. A letter that I earn is blinked by itself, to its end, before my next message, whichever keys I press.
 3. If I miss one letter, the letters that I copy correctly after it are still marked right, however far behind I type.
 4. A letter is only marked right if I typed that letter, and not before it began.
-5. I'm only told that I ran two letters together if what I typed is their flashes joined, and that I miscounted if it's one letter with flashes lost or added.
+5. I'm only told that I ran two letters together if what I typed is their flashes joined, and that I miscounted if it's one letter with flashes lost or added. If that's my only mistake, it's the one that I'm told of, however far behind I type.
 6. New letters come one at a time, and pauses get shorter, only when I copy well. A pause is never shorter than Morse code's own, which is three short flashes.
 
 ## Other rules

@@ -2,7 +2,7 @@
 //
 // Of all the ways to line the two up, it takes one with the most letters right. Of those, it takes
 // the one whose mistakes are likeliest, going by the flashes and by how far behind the learner was.
-part marking_rules
+part marking_rules, mistake_rules
 
 import ./lamp { Millis, Sent }
 import ./morse { Letter }
@@ -47,6 +47,10 @@ pub fn mark_copy(sent: [Sent], keys: [Keypress]) -> List<Mark> {
     }
   }
 
+  claim every mistake: Mark {
+    if is_only_mistake(sent, keys, mistake) { reports_only(result, mistake) }
+  }
+
   // The letters that are right show how far behind the learner was, which helps to place the rest.
   draft = line_up(sent, keys, 0)
   line_up(sent, keys, usual_lag(sent, keys, draft) else return draft)
@@ -72,6 +76,10 @@ fn line_up(sent: [Sent], keys: [Keypress], expected_lag: Millis) -> List<Mark> {
     }
   }
 
+  claim every mistake: Mark {
+    if is_only_mistake(sent, keys, mistake) { reports_only(result, mistake) }
+  }
+
   best = best_readings(sent, keys, expected_lag)
   var marks = List<Mark>(), i = sent.size, j = keys.size
   while i > 0 or j > 0 {
@@ -94,7 +102,20 @@ fn line_up(sent: [Sent], keys: [Keypress], expected_lag: Millis) -> List<Mark> {
       }
     }
 
+    invariant every mistake: Mark {
+      if is_only_mistake(sent, keys, mistake) {
+        (is_before(mistake, i, j) and reports_only(marks, mistake))
+          or (is_after(mistake, i, j) and every mark in marks { mark.verdict is :right })
+      }
+    }
+
     mark = mark_ending_at(best[i][j].last, i, j)
+    prove every mistake: Mark {
+      if is_only_mistake(sent, keys, mistake) { steps_past(mistake, i, j, mark) }
+    } by {
+      finds_the_mistake(sent, keys, mistake, i, j, best[i][j])
+    }
+
     prove every missed in 0..sent.size {
       if misses_only(sent, keys, missed) and is_in_step(i, j, missed) {
         forgives(mark, missed) and is_in_step(mark.letter, mark.key, missed)
@@ -175,6 +196,10 @@ fn best_reading(
     invariant chosen.last is not :right and is_possible(sent, keys, i, j, chosen)
     invariant chosen.right >= most_right(sent, keys, i - 1, j)
     invariant if tried > 0 { chosen.right >= most_right(sent, keys, i, j - 1) }
+    invariant is_priced(i, j, chosen)
+    invariant every at in 0..tried {
+      is_preferred(sent, keys, [Verdict.extra, :split, :run_together, :misread][at], i, j, chosen)
+    }
 
     if not can_end_with(sent, keys, verdict, i, j) { continue }
 
@@ -217,6 +242,13 @@ fn can_end_with(sent: [Sent], keys: [Keypress], verdict: Verdict, i: Size, j: Si
 }
 
 fn cost_of(sent: [Sent], keys: [Keypress], mark: Mark, expected_lag: Millis) -> Int {
+  claim match mark.verdict {
+    :right => result == 0
+    :missed | :extra => result == unpaired_cost
+    :run_together | :split => misread_cost <= result < misread_cost + unpaired_cost
+    :misread => misread_cost <= result < 2 * unpaired_cost
+  }
+
   cost = match mark.verdict {
     :right => return 0
     :missed | :extra => return unpaired_cost

@@ -46,6 +46,11 @@ test "the same wrong key is a miscount or two letters run together, by when it c
   expect verdicts("tiem", ["t", "", "s", "m"]) == ".&."
 }
 
+test "once both letters have begun, their joined key is one mistake and not two" {
+  (lag, expected) = each((1499, ".?-."), (1500, ".&."), (60_000, ".&."))
+  expect verdicts("tiem", ["t", "s", "", "m"], lag) == expected
+}
+
 test "letters don't run together across the pause between words" {
   expect verdicts("ti em", ["t", "", "s", "m"]) == ".-?."
 }

@@ -44,7 +44,7 @@ spec fn copies(key: Keypress, sent: Sent) -> Bool {
 // The most of the first i letters that the first j keys could be said to copy, in order. This is
 // the length of their longest common subsequence.
 pub spec fn most_right(sent: [Sent], keys: [Keypress], i: Int, j: Int) -> Int {
-  claim 0 <= result <= max(j, 0)
+  claim 0 <= result <= max(min(i, j), 0)
   decreases max(i, 0) + max(j, 0)
 
   if i <= 0 or j <= 0 or i > sent.size or j > keys.size { return 0 }
@@ -78,6 +78,10 @@ spec fn is_best(sent: [Sent], keys: [Keypress], i: Int, j: Int, reading: Reading
   reading.right == most_right(sent, keys, i, j)
     and (if i > 0 or j > 0 { is_possible(sent, keys, i, j, reading) })
     and (reading.last is :right) == holds(sent, keys, :right, i - 1, j - 1)
+    and is_priced(i, j, reading)
+    and is_preferred(sent, keys, :misread, i, j, reading)
+    and is_preferred(sent, keys, :run_together, i, j, reading)
+    and is_preferred(sent, keys, :split, i, j, reading)
 }
 
 spec fn is_best_row(sent: [Sent], keys: [Keypress], i: Int, row: [Reading]) -> Bool {

@@ -11,6 +11,9 @@ pub type Slip =
 
 pub fn diagnose(sent: Letter, typed: Letter) -> Slip {
   require sent != typed
+  claim if result is :lost(positions) | :added(positions) | :misjudged(positions) {
+    positions.size <= 4
+  }
 
   sent_flashes = sent.flashes()
   typed_flashes = typed.flashes()
