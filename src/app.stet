@@ -125,6 +125,12 @@ pub fn App.demonstrate(edit self, letter: Letter, now: Duration) {
 pub fn App.go_on(edit self, now: Duration) {
   claim if old @unseen is none { @stage == :copying([]) } else { @is_introducing() }
 
+  // A star is never earned without copying the newest letter.
+  claim if not @progress.has_learned_all() {
+    @playback is some(playing)
+      and any sent in playing.transmission.letters { Int(sent.letter) == @progress.letters - 1 }
+  }
+
   if @is_introducing() { return }
   if @unseen is some(letter) { return @demonstrate(letter, now) }
 

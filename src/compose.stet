@@ -10,6 +10,7 @@ pub fn message(known: [Letter], focus: Letter, other: Letter, edit rng: Rng) -> 
   proved require known.has(focus) and known.has(other)
   claim every symbol in result { known.has(symbol.letter) }
   claim result.any(symbol => symbol.letter == focus)
+  claim result.any(symbol => symbol.letter == other) or vocabulary.sayings.has(result)
 
   style = rng.below(3)
   if style == 0 and pick(vocabulary.sayings, known, focus, edit rng) is some(saying) {
@@ -45,7 +46,7 @@ fn word(known: [Letter], wanted: Letter, is_scrambled: Bool, edit rng: Rng) -> M
 
 // Returns one of the choices that has `wanted` and only known letters, if there is one.
 fn pick(choices: [Message], known: [Letter], wanted: Letter, edit rng: Rng) -> Message? {
-  claim if result is some(chosen) { is_suitable(chosen, known, wanted) }
+  claim if result is some(chosen) { choices.has(chosen) and is_suitable(chosen, known, wanted) }
 
   suitable = choices.filter(choice => is_suitable(choice, known, wanted))
   if suitable.is_empty() { none } else { suitable[rng.below(suitable.size)] }

@@ -227,6 +227,14 @@ test "watching the last message again doesn't stand in for a new letter's blink"
   learner.expect_blink_then_message()
 }
 
+test "Z's fourth star ends the alphabet, and messages go on" {
+  var learner = Learner.new(26, timing: lamp.Timing { short_flash: 250, pause: 3 })
+  for _ in 0..4 { learner.copy_perfectly() }
+  expect learner.sees("You can read the whole alphabet") and learner.sees("★ ★ ★ ★")
+  learner.copy_perfectly()
+  expect learner.sees("Ready when you are") and learner.sees("★ ★ ★ ★")
+}
+
 test "typing every letter over and over earns nothing" {
   var learner = Learner.new()
   learner.press("\r")
