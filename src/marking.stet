@@ -194,6 +194,8 @@ fn best_reading(
 
   for tried, verdict in [Verdict.extra, :split, :run_together, :misread] {
     invariant chosen.last is not :right and is_possible(sent, keys, i, j, chosen)
+
+    // It's as good as missing the last letter, and then as good as an extra key too.
     invariant chosen.right >= most_right(sent, keys, i - 1, j)
     invariant if tried > 0 { chosen.right >= most_right(sent, keys, i, j - 1) }
     invariant is_priced(i, j, chosen)

@@ -90,10 +90,4 @@ proof fn gains_nothing(sent: [Sent], keys: [Keypress], mistake: Mark) {
   claim most_right(sent, keys, at + mistake.verdict.letters, at + mistake.verdict.keys) == at
 
   all_are_right(sent, keys, at)
-  prove every i in at..at + mistake.verdict.letters {
-    every j in at..at + mistake.verdict.keys { keys[j].letter != sent[i].letter }
-  }
-
-  prove most_right(sent, keys, at + 1, at) == at and most_right(sent, keys, at, at + 1) == at
-  prove most_right(sent, keys, at + 1, at + 1) == at
 }
