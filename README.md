@@ -11,7 +11,7 @@ A Morse code trainer for the terminal. A lamp in another tent blinks a message, 
     1 Miscounted: you read H as S, and lost its fourth flash (short).
     2 Run together: you read T and E as N. You saw every flash, but not the pause.
 
-You start with E, T and A. A good copy earns a star. The second star shortens the pause between letters, and the fourth brings a new letter.
+You start with E, T and A. A good copy earns a star. The second star shortens the pause between letters, and the fourth brings a new letter, which is blinked by itself before your next message.
 
 **The screen flashes,** up to twice a second, or faster with a shorter `--flash`. Nothing flashes until you press a key.
 
@@ -30,11 +30,28 @@ You start with E, T and A. A good copy earns a star. The second star shortens th
 | Your copy | Enter goes on, Space blinks the message again with its letters, the arrows scroll, and Esc goes to the chart. |
 
 ## What's proved
-- Every long flash is scheduled for exactly three times a short one, and the dark between letters for at least three short ones. Lighting the lamp by that schedule is only tested.
-- The lamp only blinks letters that you've reached. That a new one is shown before its first message is only tested.
-- If you miss one letter and copy the rest, with any lag, every key is marked right, and so is every letter after the missed one. With other mistakes too, as many letters are marked right as any way of lining up the copy could give.
+The proofs cover every message, copy and speed, for calls that don't panic. They take the table of each letter's flashes as given. The longer rules are in src/*_rules.stet.
+
+**The lamp**
+- Every long flash is scheduled for exactly three times a short one. The dark is one short flash inside a letter, your pause between letters, and 7/3 of that, to the millisecond, between words. No pause is under three short flashes, and a message that you copy is sent at your own speed and pause.
+- Every screen draws the lamp as lit just when the schedule has a flash, at the time of the lamp's last tick. The wait that's worked out for the next tick ends just when the lamp is due to change. That the timer then fires, and what a lit lamp looks like, are only tested.
+- The lamp only blinks letters that you've reached, and each message has the newest until you've learned them all. Whichever keys you press, no message is sent between earning a letter and the end of its blink. The letters that a run starts with are taken as known.
+
+**Marking**
+- What's marked is the message that was sent, against the keys that you typed and didn't erase, at the times that they came. Turning a key into a letter, and reading the clock, are only tested.
 - Every letter and key gets exactly one mark. A letter is only marked right if you typed it, and not before it began. Two are only marked as run together if your key is their flashes joined.
-- Letters come one at a time, and are never taken away. A score under nine in ten never brings a letter or a shorter pause. Working out the score from the marks is only tested, and so is that good scores move you on.
+- If you miss one letter and copy the rest, with any lag, every key is marked right, and so is every letter after the missed one. With other mistakes too, as many letters are marked right as any way of lining up the copy could give.
+- If your only mistake is to misread one letter, run two together or split one, then with any lag it's marked as that, in its own place, and all the rest is marked right. Whether a misread letter is called a miscount is only tested.
+
+**Moving on**
+- The score is the letters marked right, out of those sent plus any marked extra. Your stars, letters and pause change only when a finished copy is checked, and then by that score, exactly as NOTES.md says.
+- You only get a star, a letter or a shorter pause if your keys copy nine in ten of the letters, with at most two wrong keys for every nine right. A perfect copy always earns a star, until Z has its four.
+- Letters come one at a time, and are never taken away. Nor are stars, except that four become a letter.
 
 ## What's only tested
-The code for each letter, and the flashes that are named as lost, added or misjudged, are tested for every letter and pair of letters. Choosing the likeliest explanation for a mistake, the screens, the keys and the options are tested by examples and random keys. test/run.py types into the built program.
+- The code for each letter, and the flashes that are named as lost, added or misjudged, are tested for every letter and pair of letters.
+- The words that explain a mistake are tested by making one known mistake of each kind in drawn messages, at a steady lag, and for every two letters that make a third. Choosing the likeliest explanation for several mistakes in one copy is only tested by examples.
+- Telling that the lamp was held up, the screens, the keys and the options are tested by examples and random keys. Each flash and dark on the screen is timed on a simulated clock, for drawn messages and speeds. test/run.py types into the built program.
+
+## What's checked as it runs
+The options' ranges are checked at the start. Indexes and arithmetic that the compiler can't show to be safe are checked each time, as is that a score's fumbled letters are ones that you know. If one of those failed, that key or tick would be undone.
