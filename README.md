@@ -34,17 +34,17 @@ The proofs cover every message, copy and speed, for calls that don't panic. They
 
 **The lamp**
 - Every long flash is scheduled for exactly three times a short one. The dark is one short flash inside a letter, your pause between letters, and 7/3 of that, to the millisecond, between words. No pause is under three short flashes, and a message that you copy is sent at your own speed and pause.
-- Every screen draws the lamp as lit just when the schedule has a flash, at the time of the lamp's last tick. The wait that's worked out for the next tick ends just when the lamp is due to change. That the timer then fires, and what a lit lamp looks like, are only tested.
-- The lamp only blinks letters that you've reached, and each message has the newest until you've learned them all. Whichever keys you press, no message is sent between earning a letter and the end of its blink. The letters that a run starts with are taken as known.
+- Wherever the lamp is drawn, it's lit just when the schedule has a flash, going by the time of its last tick. The wait that's worked out for the next tick ends just when the lamp is due to change. That the timer then fires, and the drawing itself, are only tested.
+- The lamp only blinks letters that you've reached, and each message has the newest until you've learned them all. Whichever keys you press, no new message is sent between earning a letter and the end of its blink. The letters that a run starts with are taken as known.
 
 **Marking**
-- What's marked is the message that was sent, against the keys that you typed and didn't erase, at the times that they came. Turning a key into a letter, and reading the clock, are only tested.
+- What's marked is the message that was sent, against the keys that you typed and didn't erase, at the times that they came. What each key on the keyboard does, and reading the clock, are only tested.
 - Every letter and key gets exactly one mark. A letter is only marked right if you typed it, and not before it began. Two are only marked as run together if your key is their flashes joined.
 - If you miss one letter and copy the rest, with any lag, every key is marked right, and so is every letter after the missed one. With other mistakes too, as many letters are marked right as any way of lining up the copy could give.
 - If your only mistake is to misread one letter, run two together or split one, then with any lag it's marked as that, in its own place, and all the rest is marked right. Whether a misread letter is called a miscount is only tested.
 
 **Moving on**
-- The score is the letters marked right, out of those sent plus any marked extra. Your stars, letters and pause change only when a finished copy is checked, and then by that score, exactly as NOTES.md says.
+- The score is the letters marked right, out of those sent plus any marked extra. Your stars, letters and pause change only when a finished copy is checked, and then by that score, exactly as this page and NOTES.md say.
 - You only get a star, a letter or a shorter pause if your keys copy nine in ten of the letters, with at most two wrong keys for every nine right. A perfect copy always earns a star, until Z has its four.
 - Letters come one at a time, and are never taken away. Nor are stars, except that four become a letter.
 

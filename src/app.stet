@@ -37,6 +37,11 @@ pub type App {
         == Timing { short_flash: @short_flash, pause: @progress.pause }
   }
 
+  // Only typing and erasing change a copy, and nothing swaps the message that it's a copy of.
+  claim every method except [play, go_on, type_letter, erase_letter] {
+    if @stage is :copying(_) { is_same_copy(old self, self) }
+  }
+
   // Whatever the learner does, only a finished copy counts, and only a good one makes things
   // harder.
   claim every method {

@@ -14,6 +14,14 @@ spec fn has_blinked(state: App, letter: Letter) -> Bool {
     and lamp.is_over(playing.transmission, playing.shown)
 }
 
+spec fn is_same_copy(before: App, after: App) -> Bool {
+  after.stage == before.stage
+    and before.playback is some(earlier)
+    and after.playback is some(later)
+    and later.transmission == earlier.transmission
+    and later.started == earlier.started
+}
+
 // The message had ended. The keys that were typed have been marked against it, and their score has
 // been recorded.
 spec fn has_marked_copy(before: App, after: App) -> Bool {
