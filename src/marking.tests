@@ -70,6 +70,11 @@ test "a mistake in a double letter leaves the other one right" {
   expect verdicts("meet", ["m", "e", "i", "t"], 3000) == "..?."
 }
 
+test "a missed letter that's typed after the next one doesn't cost that one too" {
+  lag = each(0, 400, 3000, 60_000)
+  expect verdicts("ateat", ["", "ta", "e", "a", "t"], lag) == "-.+..."
+}
+
 // With so few letters, they often repeat and run together.
 type Common = Letter where Int(it) < 5
 
