@@ -213,3 +213,39 @@ test "any two letters that make a third are told from a miscount, even beside th
   // A letter of n flashes can be cut in n - 1 places.
   expect tried == 4 * 1 + 8 * 2 + 12 * 3
 }
+
+// Whether these are the same letter of a message, or the halves of a double letter.
+fn is_same_or_double(sent: [Sent], first: Size, second: Size) -> Bool {
+  sent[min(first, second)..=max(first, second)].all(other => other.letter == sent[first].letter)
+}
+
+test "what's copied after a missed letter is right, whatever one other mistake is made" (
+  count: progress.LetterCount,
+  seed: u64,
+  timing: Timing,
+  lag: u16,
+) {
+  var rng = random.new(seed)
+  known = Letter.all[..count]
+  message = compose.message(known, known[count - 1], known[rng.below(count)], edit rng)
+  sent = Transmission.new(message, timing).letters
+  missed = rng.below(sent.size)
+  for kind in Kind.all {
+    for other in mistakes_at(message, rng.below(sent.size), kind) {
+      if other.at <= missed < other.at + other.count { continue }
+
+      keys = keys_with(other, sent, lag).filter(key => key.at != sent[missed].end + lag)
+      right = marking.mark_copy(sent, keys).filter(mark => mark.verdict is :right)
+      var copied = List<Size>()
+      for at in missed + 1..sent.size {
+        if kind is :extra or not (other.at <= at < other.at + other.count) { copied.push(at) }
+      }
+
+      // The key for one half of a double letter may be credited to the other.
+      for at in copied {
+        expect right.count(mark => is_same_or_double(sent, mark.letter, at))
+          >= copied.count(beside => is_same_or_double(sent, beside, at))
+      }
+    }
+  }
+}
