@@ -21,6 +21,6 @@
 - The score is the letters that are right, out of those sent plus any extra keys. A star takes nine in ten, with every one of the newest letter right. Under six in ten lengthens the pause by one short flash, up to twelve. Stars are never lost.
 - Once Z has its four stars, each good copy shortens the pause.
 - The options that are printed at the end don't include stars, so a new run starts with none.
-- When there's no telling which of a double letter was missed, the first is blamed. When there's no telling which of several like flashes was lost, the last is named.
+- If one key could be for either half of a double letter, because both had begun, the first is blamed. So is the first of two letters that are typed in the wrong order: it's missed, and its key is extra. When there's no telling which of several like flashes was lost, the last is named.
 - A message that's stopped with Esc doesn't count. Nor does one in which the lamp was held up for as long as a short flash, as by Ctrl-Z.
 - Keys that aren't letters, and pasted text, aren't part of a copy.

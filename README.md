@@ -40,7 +40,7 @@ The proofs cover every message, copy and speed, for calls that don't panic. They
 **Marking**
 - What's marked is the message that was sent, against the keys that you typed and didn't erase, at the times that they came. What each key on the keyboard does, and reading the clock, are only tested.
 - Every letter and key gets exactly one mark. A letter is only marked right if you typed it, and not before it began. Two are only marked as run together if your key is their flashes joined.
-- If you miss one letter and copy the rest, with any lag, every key is marked right, and so is every letter after the missed one. With other mistakes too, as many letters are marked right as any way of lining up the copy could give.
+- If you miss one letter and copy the rest, with any lag, every key is marked right, and so is every letter after the missed one. With other mistakes too, as many letters are marked right as any way of lining up the copy could give, but which ones they are is only tested.
 - If your only mistake is to misread one letter, run two together or split one, then with any lag it's marked as that, in its own place, and all the rest is marked right. Whether a misread letter is called a miscount is only tested.
 
 **Moving on**
@@ -50,7 +50,7 @@ The proofs cover every message, copy and speed, for calls that don't panic. They
 
 ## What's only tested
 - The code for each letter, and the flashes that are named as lost, added or misjudged, are tested for every letter and pair of letters.
-- The words that explain a mistake are tested by making one known mistake of each kind in drawn messages, at a steady lag, and for every two letters that make a third. Choosing the likeliest explanation for several mistakes in one copy is only tested by examples.
+- The words that explain a mistake are tested by making one known mistake of each kind in drawn messages, at a steady lag, and for every two letters that make a third. A miss and one other mistake are tested in the same way, to see that what's copied after the miss is marked right. Choosing the likeliest explanation for several mistakes is only tested by examples.
 - Telling that the lamp was held up, the screens, the keys and the options are tested by examples and random keys. Each flash and dark on the screen is timed on a simulated clock, for drawn messages and speeds. test/run.py types into the built program.
 
 ## What's checked as it runs

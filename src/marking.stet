@@ -208,7 +208,12 @@ fn best_reading(
     mark = mark_ending_at(verdict, i, j)
     before = if mark.letter == i { row[mark.key] } else { best[mark.letter][mark.key] }
     cost = before.cost + cost_of(sent, keys, mark, expected_lag)
-    if before.right > chosen.right or (before.right == chosen.right and cost < chosen.cost) {
+
+    // In a tie with a miss, a key that came after the letter began is the later mistake. So of two
+    // letters that are swapped, the blame falls on the first and never on what follows it.
+    wins_tie = verdict is :extra and keys[j - 1].at >= sent[i - 1].start
+    is_likelier = cost < chosen.cost or (cost == chosen.cost and wins_tie)
+    if before.right > chosen.right or (before.right == chosen.right and is_likelier) {
       chosen = Reading { right: before.right, cost, last: verdict }
     }
   }
