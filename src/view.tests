@@ -265,6 +265,17 @@ test "a message doesn't count if the lamp was held up for as long as a short fla
   expect learner.sees("held up") == is_dropped and learner.watch().is_empty() == is_dropped
 }
 
+test "a message doesn't count after Ctrl-Z in the middle of a flash" {
+  var learner = Learner.new()
+  learner.press("\r")
+  learner.session.advance(1100ms)
+  learner.render()
+
+  // The view's clock stands still while the program is suspended.
+  learner.press("\x1a")
+  expect learner.sees("held up") and learner.watch().is_empty()
+}
+
 test "a report that's too long for the screen scrolls" {
   var learner = Learner.new(size: (80, 14))
   learner.press("\r")
