@@ -46,6 +46,23 @@ fn Learner.watch(edit self) -> List<Duration> {
   @glimpses().filter_map(seen => if seen is :lit(length) { length } else { none })
 }
 
+// Lets this much time pass, with each timer on time.
+fn Learner.wait(edit self, time: Duration) {
+  var left = time
+  while left > 0ms {
+    step = min(@session.next_timeout() else left, left)
+    @session.advance(step)
+    @render()
+    left -= step
+  }
+}
+
+// When the last flash of what's being sent ends.
+fn Learner.last_flash_end(self) -> lamp.Millis {
+  playing = @app.playback else panic("nothing is being sent")
+  playing.transmission.letters[playing.transmission.letters.size - 1].end
+}
+
 // The letters of the message that's being sent.
 fn Learner.message(self) -> Text {
   playing = @app.playback else panic("nothing is being sent")
@@ -274,6 +291,33 @@ test "a message doesn't count after Ctrl-Z in the middle of a flash" {
   // The view's clock stands still while the program is suspended.
   learner.press("\x1a")
   expect learner.sees("held up") and learner.watch().is_empty()
+}
+
+test "Ctrl-Z drops a message at any time until its last flash is over, and not after" (
+  letters: progress.LetterCount,
+  seed: u64,
+  timing: lamp.Timing,
+  time: u32,
+) {
+  var learner = Learner.new(letters, seed, timing: timing)
+  learner.press("\r")
+  (message, end) = (learner.message(), learner.last_flash_end())
+  at = each(Int(time) % end, end)
+  learner.wait(Duration.from_ms(at))
+  learner.press("\x1a")
+  expect learner.sees("held up") == (at < end) and learner.watch().is_empty()
+
+  learner.press("{message}\r")
+  expect learner.app.progress.stars == if at < end { 0 } else { 1 }
+}
+
+test "Ctrl-Z at any time in a new letter's blink has it blinked again" (time: u16) {
+  var learner = learner_with_new_letter()
+  learner.press("\r")
+  learner.wait(Duration.from_ms(Int(time) % learner.last_flash_end()))
+  learner.press("\x1a")
+  expect learner.watch().is_empty()
+  learner.expect_blink_then_message()
 }
 
 test "a report that's too long for the screen scrolls" {
