@@ -22,5 +22,5 @@
 - Once Z has its four stars, each good copy shortens the pause.
 - The options that are printed at the end don't include stars, so a new run starts with none.
 - If one key could be for either half of a double letter, because both had begun, the first is blamed. So is the first of two letters that are typed in the wrong order: it's missed, and its key is extra. When there's no telling which of several like flashes was lost, the last is named.
-- A message that's stopped with Esc doesn't count. Nor does one in which the lamp was held up for as long as a short flash, as by Ctrl-Z.
+- A message that's stopped with Esc doesn't count. Nor does one in which the lamp was held up: by Ctrl-Z before its last flash is over, or by being late for as long as a short flash.
 - Keys that aren't letters, and pasted text, aren't part of a copy.

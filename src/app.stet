@@ -74,8 +74,7 @@ fn App.play(edit self, message: [Symbol], now: Duration) {
   @playback = Playback.new(Transmission.new(message, timing), now)
 }
 
-// Call this when the lamp is due to change. The learner isn't marked on flashes that never showed,
-// or taken to have seen a new letter by them.
+// Call this when the lamp is due to change.
 pub fn App.tick(edit self, now: Duration) {
   claim if old @playback is some(playing) {
     if old @stage is :copying(_) and playing.is_overdue(now) {
@@ -91,15 +90,20 @@ pub fn App.tick(edit self, now: Duration) {
     }
   }
 
-  is_overdue = @playback is some(playing) and playing.is_overdue(now)
-  if is_overdue and @stage is :copying(_) {
+  if @playback is some(playing) and playing.is_overdue(now) { @hold_up() }
+  if edit @playback is some(playing) { playing.advance(now) }
+  if @is_introducing() and not @is_sending() { @unseen = none }
+}
+
+// Call this when the lamp can't keep to its schedule. The learner isn't marked on flashes that
+// never showed, or taken to have seen a new letter by them.
+pub fn App.hold_up(edit self) {
+  if not @is_sending() { return }
+  if @is_introducing() { @playback = none }
+  if @stage is :copying(_) {
     @stage = :held_up
     @playback = none
   }
-
-  if is_overdue and @is_introducing() { @playback = none }
-  if edit @playback is some(playing) { playing.advance(now) }
-  if @is_introducing() and not @is_sending() { @unseen = none }
 }
 
 // Whether the lamp is showing a new letter that the learner has yet to see.

@@ -23,7 +23,7 @@ pub fn Playback.advance(edit self, now: Duration) {
 }
 
 // Whether the lamp's next change is so overdue that a whole flash could have been skipped, as it
-// may be after the program was suspended.
+// may be on a busy machine.
 pub fn Playback.is_overdue(self, now: Duration) -> Bool {
   due = @transmission.next_change(@shown) else return false
   @time_at(now) - due >= @transmission.timing.short_flash

@@ -35,6 +35,7 @@ pub fn show(edit app: App) {
     ui.key_help()
   })
 
+  on_suspend(() => app.hold_up())
   if app.playback is some(playing) and is_lamp_due(playing) { app.tick(ui.elapsed()) }
 }
 
@@ -152,6 +153,15 @@ fn on_letter(handle: fn(Letter)) {
     :key(:char(char), :plain) = event else return false
     handle(Letter.from_char(char) else return false)
     true
+  })
+}
+
+// Ctrl-Z stops the view's clock too, so no tick is late after it. The key is passed on, to suspend
+// the program as usual.
+fn on_suspend(handle: fn()) {
+  ui.intercept_keys(event => {
+    if event is :key(:char('z'), :ctrl) { handle() }
+    false
   })
 }
 

@@ -1,7 +1,7 @@
 // A Session runs the view with no terminal.
 import extra/tui { Frame }
 
-type Learner { app: App, session: ui.Session, frame: Frame }
+type Learner { app: App, session: ui.Session, frame: Frame, now: Duration = 0s }
 
 fn Learner.new(
   letters: progress.LetterCount = 3,
@@ -17,11 +17,24 @@ fn Learner.new(
 
 fn Learner.render(edit self) {
   edit app = @app
-  @frame = @session.render((edit provider) => with ui.View = edit provider { show(edit app) })
+  edit now = @now
+  @frame = @session.render((edit provider) => with ui.View = edit provider {
+    now = ui.elapsed()
+    show(edit app)
+  })
 }
 
 fn Learner.press(edit self, keys: Str) {
   @session.send_keys(keys)
+  @render()
+}
+
+// Presses Ctrl-Z and comes back. A Session can't be resumed, so a new one takes over. Its clock
+// starts where the old one stopped, as the real one does.
+fn Learner.suspend(edit self) {
+  @press("\x1a")
+  @session = ui.Session.new((@frame.columns, @frame.rows))
+  @session.advance(@now)
   @render()
 }
 
@@ -287,9 +300,7 @@ test "a message doesn't count after Ctrl-Z in the middle of a flash" {
   learner.press("\r")
   learner.session.advance(1100ms)
   learner.render()
-
-  // The view's clock stands still while the program is suspended.
-  learner.press("\x1a")
+  learner.suspend()
   expect learner.sees("held up") and learner.watch().is_empty()
 }
 
@@ -304,7 +315,7 @@ test "Ctrl-Z drops a message at any time until its last flash is over, and not a
   (message, end) = (learner.message(), learner.last_flash_end())
   at = each(Int(time) % end, end)
   learner.wait(Duration.from_ms(at))
-  learner.press("\x1a")
+  learner.suspend()
   expect learner.sees("held up") == (at < end) and learner.watch().is_empty()
 
   learner.press("{message}\r")
@@ -315,7 +326,7 @@ test "Ctrl-Z at any time in a new letter's blink has it blinked again" (time: u1
   var learner = learner_with_new_letter()
   learner.press("\r")
   learner.wait(Duration.from_ms(Int(time) % learner.last_flash_end()))
-  learner.press("\x1a")
+  learner.suspend()
   expect learner.watch().is_empty()
   learner.expect_blink_then_message()
 }
