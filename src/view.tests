@@ -295,6 +295,15 @@ test "a message doesn't count if the lamp was held up for as long as a short fla
   expect learner.sees("held up") == is_dropped and learner.watch().is_empty() == is_dropped
 }
 
+test "a key that was meant for a message doesn't hide that it was held up" {
+  var learner = Learner.new()
+  learner.press("\r")
+  learner.session.advance(2s)
+  learner.press("t")
+  learner.press("e")
+  expect learner.sees("held up") and learner.watch().is_empty()
+}
+
 test "a message doesn't count after Ctrl-Z in the middle of a flash" {
   var learner = Learner.new()
   learner.press("\r")
