@@ -42,6 +42,12 @@ pub type App {
     if @stage is :copying(_) { is_same_copy(old self, self) }
   }
 
+  // A learner who's told that a message doesn't count may still be typing it. The notice stays
+  // until they choose to leave it.
+  claim every method except [study, go_on] {
+    if old @stage is :held_up { @stage is :held_up }
+  }
+
   // Whatever the learner does, only a finished copy counts, and only a good one makes things
   // harder.
   claim every method {
