@@ -27,6 +27,7 @@ You start with E, T and A. A good copy earns a star. The second star shortens th
 |-|-|
 | The chart | A letter blinks that letter. Enter sends a message, and Esc quits. |
 | Copying | Type the letters, with no spaces. Backspace erases, Enter checks the copy after the last flash, and Esc stops. |
+| Held up | After Ctrl-Z or a stall, the message doesn't count. Enter sends another, and Esc goes to the chart. |
 | Your copy | Enter goes on, Space blinks the message again with its letters, the arrows scroll, and Esc goes to the chart. |
 
 ## What's proved

@@ -13,7 +13,7 @@ import ./review { Review }
 
 pub type Stage =
   | studying  // Looking at the chart, and having letters blinked.
-  | held_up   // The same, after a message that couldn't be shown on time.
+  | held_up   // Being told that a message couldn't be shown on time.
   | copying(List<Keypress>)
   | reviewing(Review, Change)
 
@@ -59,7 +59,7 @@ pub type App {
 
   // No message is sent between earning a letter and seeing it blinked.
   claim if @unseen is some(letter) {
-    Int(letter) == @progress.letters - 1 and @stage is not :copying(_)
+    Int(letter) == @progress.letters - 1 and @stage is :studying | :reviewing(_, _)
   }
   claim every method {
     if @progress.letters > old @progress.letters { @unseen is not none }
@@ -131,7 +131,7 @@ pub fn App.study(edit self) {
 
 // Blinks a letter, if it's one that has been introduced.
 pub fn App.demonstrate(edit self, letter: Letter, now: Duration) {
-  if not @progress.known().has(letter) { return }
+  if @stage is :held_up or not @progress.known().has(letter) { return }
   @stage = :studying
   @play([Symbol { letter, starts_word: true }], now)
 }

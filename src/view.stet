@@ -22,11 +22,8 @@ pub fn show(edit app: App) {
   ui.column(height: :fill, padding: (1, 0), () => {
     header(app.progress)
     match app.stage {
-      :studying => study_screen(edit app, study_hint(app))
-      :held_up => study_screen(
-        edit app,
-        "The lamp was held up, so that message doesn't count. Press Enter for another.",
-      )
+      :studying => study_screen(edit app)
+      :held_up => held_up_screen(edit app)
       :copying(keys) => copy_screen(edit app, keys)
       :reviewing(_, _) if app.playback is some(playing) => replay_screen(edit app, playing)
       :reviewing(marked, change) => review_screen(edit app, marked, change)
@@ -68,15 +65,24 @@ fn study_hint(app: App) -> Text {
   }
 }
 
-fn study_screen(edit app: App, hint: Str) {
+fn study_screen(edit app: App) {
   lamp_with_caption(app.playback)
   ui.column(height: :fill, () => chart(app.progress.known()))
-  ui.text(hint, align: :center)
+  ui.text(study_hint(app), align: :center)
 
   on_letter(letter => app.demonstrate(letter, ui.elapsed()))
   next = if app.unseen is none { "send me a message" } else { "see the new letter" }
   if not app.is_introducing() and ui.is_pressed(:enter, help: next) { app.go_on(ui.elapsed()) }
   if ui.is_pressed(:escape, help: "quit") { ui.quit() }
+}
+
+fn held_up_screen(edit app: App) {
+  night_scene(app.playback)
+  ui.spacer()
+  ui.text("The lamp was held up, so that message doesn't count.", align: :center)
+
+  if ui.is_pressed(:enter, help: "send me another") { app.go_on(ui.elapsed()) }
+  if ui.is_pressed(:escape, help: "chart") { app.study() }
 }
 
 fn copy_screen(edit app: App, keys: [Keypress]) {

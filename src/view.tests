@@ -304,6 +304,15 @@ test "a key that was meant for a message doesn't hide that it was held up" {
   expect learner.sees("held up") and learner.watch().is_empty()
 }
 
+test "after a message was held up, Enter sends another and Esc goes to the chart" {
+  (key, expected) = each(("\r", "Watch the lamp"), ("\x1b", "A • –"))
+  var learner = Learner.new()
+  learner.press("\r")
+  learner.suspend()
+  learner.press(key)
+  expect learner.sees(expected) and not learner.session.has_quit()
+}
+
 test "a message doesn't count after Ctrl-Z in the middle of a flash" {
   var learner = Learner.new()
   learner.press("\r")
