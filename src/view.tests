@@ -273,6 +273,15 @@ test "typing every letter over and over earns nothing" {
   expect learner.sees("☆ ☆ ☆ ☆")
 }
 
+test "a learner who loses a star to an extra key is told so" {
+  var learner = Learner.new()
+  learner.press("\r")
+  _ = learner.watch()
+  learner.press("{learner.message()}t\r")
+  expect learner.sees("☆ ☆ ☆ ☆") and learner.sees("8 of 8 letters with 1 extra key")
+  expect learner.sees("Extra keys count as wrong")
+}
+
 test "a marked message can be watched again with its letters, and isn't marked twice" {
   var learner = Learner.new()
   learner.press("\r")
