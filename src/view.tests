@@ -282,6 +282,26 @@ test "a learner who loses a star to an extra key is told so" {
   expect learner.sees("Extra keys count as wrong")
 }
 
+test "the numbers on the screen account for the star" (
+  letters: progress.LetterCount,
+  seed: u64,
+  skips_first: Bool,
+  strays: List<Letter>,
+) {
+  var learner = Learner.new(letters, seed)
+  learner.press("\r")
+  _ = learner.watch()
+  message = learner.message()
+  is_skipped = skips_first and not message.starts_with(learner.app.progress.newest().name)
+  copied = if is_skipped { message[1..] } else { message[..] }
+  learner.press(copied + strays.first_items(3).map(letter => letter.name).join("") + "\r")
+
+  summary = learner.frame.text().lines().filter(line => line.contains("You copied")).join("")
+  numbers = summary.words().filter_map(word => word.to_int())
+  (right, sent, extra) = (numbers[0], numbers[1], numbers.get(2) else 0)
+  expect learner.sees("★") == (10 * right >= 9 * (sent + extra))
+}
+
 test "a marked message can be watched again with its letters, and isn't marked twice" {
   var learner = Learner.new()
   learner.press("\r")
