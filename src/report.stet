@@ -45,7 +45,13 @@ pub fn show(marked: Review, columns: Size) {
 }
 
 fn summary(marked: Review) -> Text {
-  copied = "You copied {marked.score().right} of {marked.transmission.letters.size} letters"
+  score = marked.score()
+  sent = marked.transmission.letters.size
+  var copied = "You copied {score.right} of {sent} letters"
+  if score.out_of > sent {
+    copied.add(" with {(score.out_of - sent).with_noun("extra key", "extra keys")}")
+  }
+
   match marking.usual_lag(marked.transmission.letters, marked.keys, marked.marks) {
     some(lag) if lag >= 100 =>
       "{copied}, about {(F64(lag) / 1000.0).to_fixed(1)} s behind the lamp."

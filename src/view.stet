@@ -143,7 +143,7 @@ fn news(change: Change, state: Progress) -> Text {
     :steady => if state.has_learned_all() {
       "Ready when you are."
     } else {
-      "A star takes nine letters in ten, and every {state.newest().capital()}. Take your time."
+      "A star takes nine letters in ten, and every {state.newest().capital()}. Extra keys count as wrong."
     }
     :star => "Good copy! That earns a star."
     :shorter_pause => "Good copy! I'll leave a shorter pause between letters."
