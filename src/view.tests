@@ -94,6 +94,14 @@ test "the first screen shows the first letters, and nothing flashes until it's a
   expect learner.watch().is_empty()
 }
 
+test "a chart that's too long for the screen scrolls" {
+  var learner = Learner.new(26, size: (60, 20))
+  expect not learner.sees("Z – – • •")
+
+  for _ in 0..6 { learner.press("\x1b[B") }
+  expect learner.sees("Z – – • •")
+}
+
 test "a letter's key blinks it, even on a small terminal" {
   var learner = Learner.new(size: each((80, 24), (30, 9)))
   learner.press("a")
