@@ -102,6 +102,23 @@ test "a chart that's too long for the screen scrolls" {
   expect learner.sees("Z – – • •")
 }
 
+test "every letter that can be sent can be read on the chart" (
+  letters: progress.LetterCount,
+  columns: u8,
+  rows: u8,
+) {
+  var learner = Learner.new(letters, size: (40 + columns % 60, 14 + rows % 16))
+  var seen = ""
+  for _ in 0..letters {
+    seen.add(learner.frame.text())
+    learner.press("\x1b[B")
+  }
+
+  for letter in Letter.all[..letters] {
+    expect seen.contains("{letter.capital()} {letter.pattern()}")
+  }
+}
+
 test "a letter's key blinks it, even on a small terminal" {
   var learner = Learner.new(size: each((80, 24), (30, 9)))
   learner.press("a")
