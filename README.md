@@ -21,11 +21,11 @@ You start with E, T and A. A good copy earns a star. The second star shortens th
     out/flashlight
     out/flashlight --letters 9 --pause 6 --flash 200
 
-`--letters` is how many letters you know (3 to 26), `--pause` is the dark between letters, in short flashes (3 to 12), and `--flash` is the length of a short flash in milliseconds (50 to 2000, and 250 by default). Nothing is saved. When you quit, it prints the options to carry on with.
+`--letters` is how many letters you know (3 to 26), `--pause` is the dark between letters, in short flashes (3 to 12), and `--flash` is the length of a short flash in milliseconds (50 to 2000, and 250 by default). Nothing is saved. When you quit, it prints the options to carry on with. The terminal should be at least 40 by 14.
 
 | Screen | Keys |
 |-|-|
-| The chart | A letter blinks that letter. Enter sends a message, and Esc quits. |
+| The chart | A letter blinks that letter. Enter sends a message, the arrows scroll, and Esc quits. |
 | Copying | Type the letters, with no spaces. Backspace erases, Enter checks the copy after the last flash, and Esc stops. |
 | Held up | After Ctrl-Z or a stall, the message doesn't count. Enter sends another, and Esc goes to the chart. |
 | Your copy | Enter goes on, Space blinks the message again with its letters, the arrows scroll, and Esc goes to the chart. |

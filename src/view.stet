@@ -67,7 +67,7 @@ fn study_hint(app: App) -> Text {
 
 fn study_screen(edit app: App) {
   lamp_with_caption(app.playback)
-  ui.column(height: :fill, () => chart(app.progress.known()))
+  ui.scroll("chart", () => chart(app.progress.known()))
   ui.text(study_hint(app), align: :center)
 
   on_letter(letter => app.demonstrate(letter, ui.elapsed()))
