@@ -201,6 +201,12 @@ test "Enter waits for the last flash, and Backspace erases a letter" {
   expect learner.sees(" T E _") and learner.sees("Watch the lamp")
 }
 
+test "Backspace erases on a terminal that sends it as Ctrl-H" {
+  var learner = Learner.new()
+  learner.press("\rtea\x08")
+  expect learner.sees(" T E _")
+}
+
 test "a message that's stopped doesn't count" {
   var learner = Learner.new()
   before = learner.app.progress
