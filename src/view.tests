@@ -207,6 +207,22 @@ test "Backspace erases on a terminal that sends it as Ctrl-H" {
   expect learner.sees(" T E _")
 }
 
+test "while copying, letters are typed, Backspace erases, and no other key changes the copy" {
+  byte = u8(each(0..128))
+  var learner = Learner.new()
+  learner.press("\rte")
+
+  // Ctrl-C, Ctrl-Z and Esc end the copy, and have their own tests.
+  if byte is 0x03 | 0x1a | 0x1b { return }
+  learner.press("{Char(byte)}")
+  :copying(keys) = learner.app.stage else panic("the copy has ended")
+  expect keys.map(key => key.letter.name).join("") == match byte {
+    0x08 | 0x7f => "t"
+    'a'..='z' | 'A'..='Z' => "te{Char(byte.lower_ascii())}"
+    else => "te"
+  }
+}
+
 test "a message that's stopped doesn't count" {
   var learner = Learner.new()
   before = learner.app.progress
