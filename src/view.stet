@@ -109,7 +109,7 @@ fn copy_screen(edit app: App, keys: [Keypress]) {
 
   on_letter(letter => app.type_letter(letter, ui.elapsed()))
   if not app.is_sending() and ui.is_pressed(:enter, help: "check my copy") { app.check_copy() }
-  if ui.is_pressed(:backspace, help: "erase") { app.erase_letter() }
+  if is_backspace_pressed() { app.erase_letter() }
   if ui.is_pressed(:escape, help: "stop") { app.study() }
 }
 
@@ -160,6 +160,11 @@ fn on_letter(handle: fn(Letter)) {
     handle(Letter.from_char(char) else return false)
     true
   })
+}
+
+// Some terminals send Backspace as Ctrl-H.
+fn is_backspace_pressed() -> Bool {
+  ui.is_pressed(:backspace, help: "erase") or ui.is_pressed(:char('h'), mods: :ctrl)
 }
 
 // Ctrl-Z stops the view's clock too, so no tick is late after it. The key is passed on, to suspend
