@@ -1,9 +1,11 @@
 # Notes
 
 ## Open questions
-- SPEC.md doesn't say whether progress is kept between runs. The program touches no files, so it prints the options to carry on with when it ends. Should it save them?
-- SPEC.md doesn't say how much lag to allow. There's no limit: a learner may type the whole message after its last flash. The price is that a wrong key which happens to match an earlier, missed letter is taken as a late copy of that letter.
-- A key that's two letters' flashes joined, such as S for I and E, could also be a miscount of the first and a miss of the second. If it came after the second began, it's taken as run together, even when the learner's steady lag points to the first. Should lag outweigh the simpler explanation?
+- SPEC.md doesn't say whether progress is kept between runs. The program touches no files, so it prints the options to carry on with when it ends. Should it save them? A learner who quits just after earning a letter carries on with it on the chart, and is sent it without its ever being blinked. Should a run begin by blinking its newest letter?
+- SPEC.md doesn't say how much lag to allow. There's no limit: a learner may type the whole message after its last flash. The price is that a wrong key which happens to match an earlier letter is taken as a late copy of it, however steady the learner's lag. Someone who reads T E as E T is told that T was right. With three mistakes it can break rule 3: for E T N A, someone who misses two letters, copies N and splits A is told that E and T were right and N was missed. Should a steady lag outweigh having the most letters right? Explanations would be truer, but some scores would be lower.
+- A key that's two letters' flashes joined, such as S for I and E, could also be a miscount of the first and a miss of the second. If it came after the second began, it's taken as run together, even when the learner's steady lag points to the first. Likewise, missing the first of a double letter and adding a key after the second is taken as misreading the second. Should lag outweigh the simpler explanation?
+- SPEC.md only speaks of two letters that run together. Three, such as D for T E E, are explained as a miscount and two misses. Should they have words of their own?
+- SPEC.md doesn't say how late a flash may be. A message counts unless the lamp is late by a whole short flash, so a stall of 249 ms can cut a short flash to 1 ms, and the learner is marked on it. Should the limit be half a flash? More messages would be dropped on a busy machine, above all with a short `--flash`.
 
 ## Rules that must always hold
 1. A long flash is scheduled for exactly three times as long as a short one, at any speed.

@@ -36,7 +36,7 @@ The proofs cover every message, copy and speed, for calls that don't panic. They
 **The lamp**
 - Every long flash is scheduled for exactly three times a short one. The dark is one short flash inside a letter, your pause between letters, and 7/3 of that, to the millisecond, between words. No pause is under three short flashes, and a message that you copy is sent at your own speed and pause.
 - Wherever the lamp is drawn, it's lit just when the schedule has a flash, going by the time of its last tick. The wait that's worked out for the next tick ends just when the lamp is due to change. That the timer then fires, and the drawing itself, are only tested.
-- The lamp only blinks letters that you've reached, and each message has the newest until you've learned them all. Whichever keys you press, no new message is sent between earning a letter and the end of its blink. The letters that a run starts with are taken as known.
+- The lamp only blinks letters that you've reached, and each message has the newest until you've learned them all. Whichever keys you press, no new message is sent between earning a letter and the end of its blink. The letters that a run starts with are taken as known, even one that you earned just before you last quit.
 
 **Marking**
 - What's marked is the message that was sent, against the keys that you typed and didn't erase, at the times that they came. What each key on the keyboard does, and reading the clock, are only tested.
@@ -51,7 +51,7 @@ The proofs cover every message, copy and speed, for calls that don't panic. They
 
 ## What's only tested
 - The code for each letter, and the flashes that are named as lost, added or misjudged, are tested for every letter and pair of letters.
-- The words that explain a mistake are tested by making one known mistake of each kind in drawn messages, at a steady lag, and for every two letters that make a third. A miss and one other mistake are tested in the same way, to see that what's copied after the miss is marked right. Choosing the likeliest explanation for several mistakes is only tested by examples.
+- The words that explain a mistake are tested by making one known mistake of each kind in drawn messages, at a steady lag, and for every two letters that make a third. A miss and one other mistake are tested in the same way, to see that what's copied after the miss is marked right, though the halves of a double letter may be mixed up. With three mistakes or more that isn't always so (see NOTES.md). Choosing the likeliest explanation for several mistakes is only tested by examples.
 - Telling that the lamp was held up, the screens, the keys and the options are tested by examples and random keys. Each flash and dark on the screen is timed on a simulated clock, for drawn messages and speeds. test/run.py types into the built program.
 
 ## What's checked as it runs

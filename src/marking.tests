@@ -75,6 +75,13 @@ test "a missed letter that's typed after the next one doesn't cost that one too"
   expect verdicts("ateat", ["", "ta", "e", "a", "t"], lag) == "-.+..."
 }
 
+// NOTES.md asks the owner about these. In each, a steady lag points to another explanation.
+test "the most letters right, and then the fewest mistakes, outweigh the learner's lag" {
+  expect verdicts("tea", ["e", "t", "a"]) == "+.-."
+  expect verdicts("etna", ["", "", "n", "et"]) == "+..--"
+  expect verdicts("meet", ["m", "", "ea", "t"]) == "..?."
+}
+
 // With so few letters, they often repeat and run together.
 type Common = Letter where Int(it) < 5
 
