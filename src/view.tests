@@ -362,13 +362,27 @@ test "a marked message can be watched again with its letters, and isn't marked t
   expect learner.sees("You copied") and learner.sees("★ ☆ ☆ ☆")
 }
 
-test "a message doesn't count if the lamp was held up for as long as a short flash" {
-  (late, is_dropped) = each((249ms, false), (250ms, true), (10m, true))
-  var learner = Learner.new()
+test "a message doesn't count if the lamp was late by half a short flash" {
+  (short_flash, late, is_dropped): (lamp.ShortFlash, Duration, Bool) = each(
+    (250, 124ms, false),
+    (250, 125ms, true),
+    (250, 220ms, true),
+    (250, 249ms, true),
+    (250, 250ms, true),
+    (250, 10m, true),
+    (51, 25ms, false),
+    (51, 26ms, true),
+  )
+  var learner = Learner.new(timing: lamp.Timing { short_flash, pause: 6 })
+  before = learner.app.progress
   learner.press("\r")
+  message = learner.message()
   learner.session.advance(1s + late)
   learner.render()
   expect learner.sees("held up") == is_dropped and learner.watch().is_empty() == is_dropped
+
+  learner.press("{message}\r")
+  expect (learner.app.progress == before) == is_dropped
 }
 
 test "a key that was meant for a message doesn't hide that it was held up" {
