@@ -25,6 +25,12 @@ pub fn Playback.advance(edit self, now: Duration) {
 // Whether the lamp's next change is so overdue that a whole flash could have been skipped, as it
 // may be on a busy machine.
 pub fn Playback.is_overdue(self, now: Duration) -> Bool {
+  // The change, on or off, is half a short flash late or more. This counts in microseconds.
+  claim result == any change: Int {
+    lamp.is_next_change(@transmission, @shown, change)
+      and (now - @started).micros() - 1000 * change >= 500 * @transmission.timing.short_flash
+  }
+
   due = @transmission.next_change(@shown) else return false
   @time_at(now) - due >= @transmission.timing.short_flash
 }

@@ -70,6 +70,17 @@ fn Learner.wait(edit self, time: Duration) {
   }
 }
 
+// Watches until one of the lamp's changes, on or off, which `choice` picks. That one comes late.
+fn Learner.stall_at_change(edit self, choice: Size, late: Duration) {
+  playing = @app.playback else panic("nothing is being sent")
+  pulses = playing.transmission.letters.flat_map(sent => sent.pulses)
+  pulse = pulses[choice / 2 % pulses.size]
+  due = if choice % 2 == 0 { pulse.on } else { pulse.off }
+  @wait(Duration.from_ms(due - 1))
+  @session.advance(1ms + late)
+  @render()
+}
+
 // When the last flash of what's being sent ends.
 fn Learner.last_flash_end(self) -> lamp.Millis {
   playing = @app.playback else panic("nothing is being sent")
@@ -383,6 +394,35 @@ test "a message doesn't count if the lamp was late by half a short flash" {
 
   learner.press("{message}\r")
   expect (learner.app.progress == before) == is_dropped
+}
+
+test "any change of the lamp drops a message just when it's half a short flash late" (
+  seed: u64,
+  timing: lamp.Timing,
+  change: u8,
+) {
+  half = Duration.from_ms(timing.short_flash) / 2
+  (late, is_dropped) = each((half - 1us, false), (half, true))
+  var learner = Learner.new(seed: seed, timing: timing)
+  learner.press("\r")
+  message = learner.message()
+  learner.stall_at_change(change, late)
+  expect learner.sees("held up") == is_dropped
+
+  _ = learner.watch()
+  learner.press("{message}\r")
+  expect learner.app.progress.stars == if is_dropped { 0 } else { 1 }
+}
+
+test "any change of the lamp drops a new letter's blink just when it's half a short flash late" {
+  (late, is_dropped) = each((124ms, false), (125ms, true))
+  var learner = learner_with_new_letter()
+  learner.press("\r")
+  learner.stall_at_change(each(0..4), late)
+  _ = learner.watch()
+  learner.press("\r")
+  expect learner.sees("This is your new letter, N") == is_dropped
+  expect (learner.app.stage is :copying(_)) == not is_dropped
 }
 
 test "a key that was meant for a message doesn't hide that it was held up" {
