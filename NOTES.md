@@ -5,7 +5,6 @@
 - SPEC.md doesn't say how much lag to allow. There's no limit: a learner may type the whole message after its last flash. The price is that a wrong key which happens to match an earlier letter is taken as a late copy of it, however steady the learner's lag. Someone who reads T E as E T is told that T was right. With three mistakes it can break rule 3: for E T N A, someone who misses two letters, copies N and splits A is told that E and T were right and N was missed. Should a steady lag outweigh having the most letters right? Explanations would be truer, but some scores would be lower.
 - A key that's two letters' flashes joined, such as S for I and E, could also be a miscount of the first and a miss of the second. If it came after the second began, it's taken as run together, even when the learner's steady lag points to the first. Likewise, missing the first of a double letter and adding a key after the second is taken as misreading the second. Should lag outweigh the simpler explanation?
 - SPEC.md only speaks of two letters that run together. Three, such as D for T E E, are explained as a miscount and two misses. Should they have words of their own?
-- SPEC.md doesn't say how late a flash may be. A message counts unless the lamp is late by a whole short flash, so a stall of 249 ms can cut a short flash to 1 ms, and the learner is marked on it. Should the limit be half a flash? More messages would be dropped on a busy machine, above all with a short `--flash`.
 
 ## Rules that must always hold
 1. A long flash is scheduled for exactly three times as long as a short one, at any speed.
@@ -14,6 +13,7 @@
 4. A letter is only marked right if I typed that letter, and not before it began.
 5. I'm only told that I ran two letters together if what I typed is their flashes joined, and that I miscounted if it's one letter with flashes lost or added. If that's my only mistake, it's the one that I'm told of, however far behind I type.
 6. New letters come one at a time, and pauses get shorter, only when I copy well. A pause is never shorter than Morse code's own, which is three short flashes.
+7. A message never counts if the lamp was late by half a short flash or more.
 
 ## Other rules
 - Letters are taught in the order E T A N I M S O R H D U C L P G W K F B Y V J X Q Z. There are no digits or punctuation.
@@ -24,5 +24,5 @@
 - Once Z has its four stars, each good copy shortens the pause.
 - The options that are printed at the end don't include stars, so a new run starts with none.
 - If one key could be for either half of a double letter, because both had begun, the first is blamed. So is the first of two letters that are typed in the wrong order: it's missed, and its key is extra. When there's no telling which of several like flashes was lost, the last is named.
-- A message that's stopped with Esc doesn't count. Nor does one in which the lamp was held up: by Ctrl-Z before its last flash is over, or by being late for as long as a short flash.
+- A message that's stopped with Esc doesn't count. Nor does one in which the lamp was held up: by Ctrl-Z before its last flash is over, or by any change, on or off, that's late by half a short flash or more.
 - Keys that aren't letters, and pasted text, aren't part of a copy.

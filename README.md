@@ -27,7 +27,7 @@ You start with E, T and A. A good copy earns a star. The second star shortens th
 |-|-|
 | The chart | A letter blinks that letter. Enter sends a message, the arrows scroll, and Esc quits. |
 | Copying | Type the letters, with no spaces. Backspace erases, Enter checks the copy after the last flash, and Esc stops. |
-| Held up | After Ctrl-Z or a stall, the message doesn't count. Enter sends another, and Esc goes to the chart. |
+| Held up | After Ctrl-Z, or if the lamp is half a short flash late, the message doesn't count. Enter sends another, and Esc goes to the chart. |
 | Your copy | Enter goes on, Space blinks the message again with its letters, the arrows scroll, and Esc goes to the chart. |
 
 ## What's proved
@@ -36,6 +36,7 @@ The proofs cover every message, copy and speed, for calls that don't panic. They
 **The lamp**
 - Every long flash is scheduled for exactly three times a short one. The dark is one short flash inside a letter, your pause between letters, and 7/3 of that, to the millisecond, between words. No pause is under three short flashes, and a message that you copy is sent at your own speed and pause.
 - Wherever the lamp is drawn, it's lit just when the schedule has a flash, going by the time of its last tick. The wait that's worked out for the next tick ends just when the lamp is due to change. That the timer then fires, and the drawing itself, are only tested.
+- If a tick finds the lamp late to go on or off by half a short flash or more, the message is dropped, and changes no stars, letters or pause. A new letter's blink is dropped too. A tick that's less late drops nothing. Delay after the tick, as in a slow terminal, isn't measured.
 - The lamp only blinks letters that you've reached, and each message has the newest until you've learned them all. Whichever keys you press, no new message is sent between earning a letter and the end of its blink. The letters that a run starts with are taken as known, even one that you earned just before you last quit.
 
 **Marking**
@@ -52,7 +53,7 @@ The proofs cover every message, copy and speed, for calls that don't panic. They
 ## What's only tested
 - The code for each letter, and the flashes that are named as lost, added or misjudged, are tested for every letter and pair of letters.
 - The words that explain a mistake are tested by making one known mistake of each kind in drawn messages, at a steady lag, and for every two letters that make a third. A miss and one other mistake are tested in the same way, to see that what's copied after the miss is marked right, though the halves of a double letter may be mixed up. With three mistakes or more that isn't always so (see NOTES.md). Choosing the likeliest explanation for several mistakes is only tested by examples.
-- Telling that the lamp was held up, the screens, the keys and the options are tested by examples and random keys. Each flash and dark on the screen is timed on a simulated clock, for drawn messages and speeds. test/run.py types into the built program.
+- Ctrl-Z, the screens, the keys and the options are tested by examples and random keys. Each flash and dark on the screen is timed on a simulated clock, for drawn messages and speeds. test/run.py types into the built program.
 
 ## What's checked as it runs
 The options' ranges are checked at the start. Indexes and arithmetic that the compiler can't show to be safe are checked each time, as is that a score's fumbled letters are ones that you know. If one of those failed, that key or tick would be undone.

@@ -22,8 +22,8 @@ pub fn Playback.advance(edit self, now: Duration) {
   @shown = @time_at(now)
 }
 
-// Whether the lamp's next change is so overdue that a whole flash could have been skipped, as it
-// may be on a busy machine.
+// Whether the lamp's next change is so late that a flash, or the dark after one, could be misread.
+// That can happen on a busy machine.
 pub fn Playback.is_overdue(self, now: Duration) -> Bool {
   // The change, on or off, is half a short flash late or more. This counts in microseconds.
   claim result == any change: Int {
@@ -32,7 +32,8 @@ pub fn Playback.is_overdue(self, now: Duration) -> Bool {
   }
 
   due = @transmission.next_change(@shown) else return false
-  @time_at(now) - due >= @transmission.timing.short_flash
+  late = now - @started - Duration.from_ms(due)
+  late >= Duration.from_ms(@transmission.timing.short_flash) / 2
 }
 
 pub fn Playback.is_lit(self) -> Bool {
