@@ -315,6 +315,16 @@ test "watching the last message again doesn't stand in for a new letter's blink"
   learner.expect_blink_then_message()
 }
 
+test "a run that starts with four letters blinks N, to its end, before its first message" {
+  var learner = Learner.new(4)
+  if each(false, true) {
+    learner.press("\re")  // E cuts the first blink short.
+    expect learner.watch() == [250ms]
+  }
+
+  learner.expect_blink_then_message()
+}
+
 test "Z's fourth star ends the alphabet, and messages go on" {
   var learner = Learner.new(26, timing: lamp.Timing { short_flash: 250, pause: 3 })
   for _ in 0..4 { learner.copy_perfectly() }
