@@ -69,6 +69,10 @@ pub type App {
   }
 
 pub fn App.new(take progress: Progress, short_flash: ShortFlash, seed: u64) -> App {
+  // The last run may have ended between earning a letter and seeing it blinked.
+  claim (result.unseen is not none) == (result.progress.letters > 3)
+  claim result.progress == progress and result.playback is none
+
   App { progress, short_flash, rng: random.new(seed) }
 }
 

@@ -325,6 +325,22 @@ test "a run that starts with four letters blinks N, to its end, before its first
   learner.expect_blink_then_message()
 }
 
+test "a run's first Enter blinks its newest letter, unless it has only three" {
+  letters: progress.LetterCount = each(3..27)
+  var learner = Learner.new(letters)
+  expect learner.watch().is_empty()
+
+  if letters > 3 {
+    newest = Letter.all[letters - 1]
+    learner.press("\r")
+    expect learner.sees("This is your new letter, {newest.capital()}")
+    expect learner.watch() == newest.code.bytes.map(mark => if mark == '-' { 750ms } else { 250ms })
+  }
+
+  learner.press("\r")
+  expect learner.app.stage is :copying(_)
+}
+
 test "Z's fourth star ends the alphabet, and messages go on" {
   var learner = Learner.new(26, timing: lamp.Timing { short_flash: 250, pause: 3 })
   for _ in 0..4 { learner.copy_perfectly() }
