@@ -1,14 +1,13 @@
 # Notes
 
 ## Open questions
-- SPEC.md doesn't say whether progress is kept between runs. The program touches no files, so it prints the options to carry on with when it ends. Should it save them? A learner who quits just after earning a letter carries on with it on the chart, and is sent it without its ever being blinked. Should a run begin by blinking its newest letter?
 - SPEC.md doesn't say how much lag to allow. There's no limit: a learner may type the whole message after its last flash. The price is that a wrong key which happens to match an earlier letter is taken as a late copy of it, however steady the learner's lag. Someone who reads T E as E T is told that T was right. With three mistakes it can break rule 3: for E T N A, someone who misses two letters, copies N and splits A is told that E and T were right and N was missed. Should a steady lag outweigh having the most letters right? Explanations would be truer, but some scores would be lower.
 - A key that's two letters' flashes joined, such as S for I and E, could also be a miscount of the first and a miss of the second. If it came after the second began, it's taken as run together, even when the learner's steady lag points to the first. Likewise, missing the first of a double letter and adding a key after the second is taken as misreading the second. Should lag outweigh the simpler explanation?
 - SPEC.md only speaks of two letters that run together. Three, such as D for T E E, are explained as a miscount and two misses. Should they have words of their own?
 
 ## Rules that must always hold
 1. A long flash is scheduled for exactly three times as long as a short one, at any speed.
-2. I'm only sent letters that I've been introduced to. A letter that I earn is blinked by itself, to its end, before my next message, whichever keys I press.
+2. I'm only sent letters that I've been introduced to. A letter that I earn is blinked by itself, to its end, before my next message, whichever keys I press. So is the newest letter of a run that starts with more than three.
 3. If I miss one letter, the letters that I copy correctly after it are still marked right, however far behind I type.
 4. A letter is only marked right if I typed that letter, and not before it began.
 5. I'm only told that I ran two letters together if what I typed is their flashes joined, and that I miscounted if it's one letter with flashes lost or added. If that's my only mistake, it's the one that I'm told of, however far behind I type.
@@ -17,12 +16,12 @@
 
 ## Other rules
 - Letters are taught in the order E T A N I M S O R H D U C L P G W K F B Y V J X Q Z. There are no digits or punctuation.
-- The letters that a run starts with are on the chart, and are only blinked if asked for. Enter does nothing while a new letter is being blinked. If that blink is cut short or held up, the next Enter starts it again.
+- Apart from the newest of more than three, the letters that a run starts with are only blinked if asked for. Enter does nothing while a new letter is being blinked. If that blink is cut short or held up, the next Enter starts it again.
 - A message is a camp saying, two words, or four random pairs of letters. It has the newest letter until the whole alphabet is learned. Unless it's a saying, it also has a letter that was fumbled in the last copy, if one was.
 - The pause between words is 7/3 of the pause between letters. Letters are never said to have run together across it.
 - The score is the letters that are right, out of those sent plus any extra keys. A star takes nine in ten, with every one of the newest letter right. Under six in ten lengthens the pause by one short flash, up to twelve. Stars are never lost.
 - Once Z has its four stars, each good copy shortens the pause.
-- The options that are printed at the end don't include stars, so a new run starts with none.
+- Nothing is saved between runs, for now. The options that are printed at the end don't include stars, so a new run starts with none.
 - If one key could be for either half of a double letter, because both had begun, the first is blamed. So is the first of two letters that are typed in the wrong order: it's missed, and its key is extra. When there's no telling which of several like flashes was lost, the last is named.
 - A message that's stopped with Esc doesn't count. Nor does one in which the lamp was held up: by Ctrl-Z before its last flash is over, or by any change, on or off, that's late by half a short flash or more.
 - Keys that aren't letters, and pasted text, aren't part of a copy.

@@ -21,7 +21,7 @@ You start with E, T and A. A good copy earns a star. The second star shortens th
     out/flashlight
     out/flashlight --letters 9 --pause 6 --flash 200
 
-`--letters` is how many letters you know (3 to 26), `--pause` is the dark between letters, in short flashes (3 to 12), and `--flash` is the length of a short flash in milliseconds (50 to 2000, and 250 by default). Nothing is saved. When you quit, it prints the options to carry on with. The terminal should be at least 40 by 14.
+`--letters` is how many letters you know (3 to 26), `--pause` is the dark between letters, in short flashes (3 to 12), and `--flash` is the length of a short flash in milliseconds (50 to 2000, and 250 by default). Nothing is saved. When you quit, it prints the options to carry on with. A run that starts with more than three letters blinks its newest before the first message. The terminal should be at least 40 by 14.
 
 | Screen | Keys |
 |-|-|
@@ -37,7 +37,7 @@ The proofs cover every message, copy and speed, for calls that don't panic. They
 - Every long flash is scheduled for exactly three times a short one. The dark is one short flash inside a letter, your pause between letters, and 7/3 of that, to the millisecond, between words. No pause is under three short flashes, and a message that you copy is sent at your own speed and pause.
 - Wherever the lamp is drawn, it's lit just when the schedule has a flash, going by the time of its last tick. The wait that's worked out for the next tick ends just when the lamp is due to change. That the timer then fires, and the drawing itself, are only tested.
 - If a tick finds the lamp late to go on or off by half a short flash or more, the message is dropped, and changes no stars, letters or pause. A new letter's blink is dropped too. A tick that's less late drops nothing. Delay after the tick, as in a slow terminal, isn't measured.
-- The lamp only blinks letters that you've reached, and each message has the newest until you've learned them all. Whichever keys you press, no new message is sent between earning a letter and the end of its blink. The letters that a run starts with are taken as known, even one that you earned just before you last quit.
+- The lamp only blinks letters that you've reached, and each message has the newest until you've learned them all. Whichever keys you press, no new message is sent between earning a letter and the end of its blink. That goes for the newest letter of a run that starts with more than three, too. The others that it starts with are taken as known.
 
 **Marking**
 - What's marked is the message that was sent, against the keys that you typed and didn't erase, at the times that they came. What each key on the keyboard does, and reading the clock, are only tested.

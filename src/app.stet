@@ -73,7 +73,8 @@ pub fn App.new(take progress: Progress, short_flash: ShortFlash, seed: u64) -> A
   claim (result.unseen is not none) == (result.progress.letters > 3)
   claim result.progress == progress and result.playback is none
 
-  App { progress, short_flash, rng: random.new(seed) }
+  unseen = progress.last_earned()
+  App { progress, unseen, short_flash, rng: random.new(seed) }
 }
 
 fn App.play(edit self, message: [Symbol], now: Duration) {

@@ -42,6 +42,11 @@ pub fn Progress.known(self) -> List<Letter> {
 
 pub fn Progress.newest(self) -> Letter { Letter.all[@letters - 1] }
 
+// Returns the newest letter, unless it's one of those that every learner starts with.
+pub fn Progress.last_earned(self) -> Letter? {
+  if @letters > first_letters { @newest() } else { none }
+}
+
 // Any other letter's last star brings a new letter, and the stars start again.
 pub fn Progress.has_learned_all(self) -> Bool { @stars == stars_per_letter }
 

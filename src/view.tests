@@ -93,6 +93,13 @@ fn Learner.message(self) -> Text {
   playing.transmission.letters.map(sent => sent.letter.name).join("")
 }
 
+// Watches the letter that a run begins by blinking, if it has one.
+fn Learner.see_newest_letter(edit self) {
+  if @app.unseen is none { return }
+  @press("\r")
+  _ = @watch()
+}
+
 fn Learner.copy_perfectly(edit self) {
   @press("\r")
   _ = @watch()
@@ -171,6 +178,7 @@ test "the screen shows every flash and every dark of a message for its time" (
   timing: lamp.Timing,
 ) {
   var learner = Learner.new(letters, seed, timing: timing)
+  learner.see_newest_letter()
   learner.press("\r")
   playing = learner.app.playback else panic("nothing is being sent")
   short = Duration.from_ms(timing.short_flash)
@@ -343,6 +351,7 @@ test "a run's first Enter blinks its newest letter, unless it has only three" {
 
 test "Z's fourth star ends the alphabet, and messages go on" {
   var learner = Learner.new(26, timing: lamp.Timing { short_flash: 250, pause: 3 })
+  learner.see_newest_letter()
   for _ in 0..4 { learner.copy_perfectly() }
   expect learner.sees("You can read the whole alphabet") and learner.sees("★ ★ ★ ★")
   learner.copy_perfectly()
@@ -373,6 +382,7 @@ test "the numbers on the screen account for the star" (
   strays: List<Letter>,
 ) {
   var learner = Learner.new(letters, seed)
+  learner.see_newest_letter()
   learner.press("\r")
   _ = learner.watch()
   message = learner.message()
@@ -485,6 +495,7 @@ test "Ctrl-Z drops a message at any time until its last flash is over, and not a
   time: u32,
 ) {
   var learner = Learner.new(letters, seed, timing: timing)
+  learner.see_newest_letter()
   learner.press("\r")
   (message, end) = (learner.message(), learner.last_flash_end())
   at = each(Int(time) % end, end)
@@ -525,6 +536,7 @@ test "no keys, waits or sizes break the screen" (
   seed: u64,
 ) {
   var learner = Learner.new(letters, seed)
+  if each(false, true) { learner.see_newest_letter() }
   for step in steps.first_items(20) {
     match step {
       :enter => learner.press("\r")
