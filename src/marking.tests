@@ -75,10 +75,19 @@ test "a missed letter that's typed after the next one doesn't cost that one too"
   expect verdicts("ateat", ["", "ta", "e", "a", "t"], lag) == "-.+..."
 }
 
-// NOTES.md asks the owner about these. In each, a steady lag points to another explanation.
-test "the most letters right, and then the fewest mistakes, outweigh the learner's lag" {
-  expect verdicts("tea", ["e", "t", "a"]) == "+.-."
-  expect verdicts("etna", ["", "", "n", "et"]) == "+..--"
+test "a learner who keeps up isn't praised for a wrong key that matches an earlier letter" {
+  expect verdicts("etna", ["", "", "n", "et"]) == "--./"
+  expect verdicts("neat tent", ["n", "e", "a", "t", "n", "t", "n", "t"]) == "....??.."
+}
+
+test "a letter is a key's own from the moment that it begins" {
+  (lag, expected) = each((400, "??."), (1499, "??."), (1500, "-.+."))
+  expect verdicts("tea", ["e", "t", "a"], lag) == expected
+}
+
+test "keys go with earlier letters where that makes fewer mistakes" {
+  expect verdicts("neat tent", ["n", "e", "a", "t", "n", "t", "n", "t"], 60_000) == "....+.-.."
+  expect verdicts("tea at ten", ["t", "", "a", "a", "t", "t", "e", "n"], 1600) == ".-......"
   expect verdicts("meet", ["m", "", "ea", "t"]) == "..?."
 }
 
