@@ -2,7 +2,7 @@
 //
 // Of all the ways to line the two up, it takes one with the most letters right. Of those, it takes
 // the one whose mistakes are likeliest, going by the flashes and by how far behind the learner was.
-part marking_rules, mistake_rules
+part marking_rules, mistake_rules, prompt_rules
 
 import ./lamp { Millis, Sent }
 import ./morse { Letter }
@@ -38,6 +38,7 @@ const max_lag_cost = 70
 const lag_per_cost: Millis = 50
 
 pub fn mark_copy(sent: [Sent], keys: [Keypress]) -> List<Mark> {
+  claim is_best_explanation(sent, keys, result)
   claim accounts_for_all(result, sent.size, keys.size)
   claim every mark in result { is_true(sent, keys, mark) }
   claim result.count(mark => mark.verdict is :right) == most_right(sent, keys, sent.size, keys.size)

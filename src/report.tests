@@ -249,3 +249,37 @@ test "what's copied after a missed letter is right, whatever one other mistake i
     }
   }
 }
+
+test "a learner who keeps up is marked on what they did, unless fewer mistakes explain it" (
+  seed: u64,
+  timing: Timing,
+) {
+  // With few letters, a wrong key often matches another letter of the message.
+  count = each(3, 4, 6, 26)
+  var rng = random.new(seed)
+  known = Letter.all[..count]
+  message = compose.message(known, known[count - 1], known[rng.below(count)], edit rng)
+  sent = Transmission.new(message, timing).letters
+  var keys = List<Keypress>(), copied = List<Size>(), mistakes = 0, at = 0
+  while at < sent.size {
+    lag = rng.below(timing.pause * timing.short_flash)
+    possible = mistakes_at(message, at, Kind.all[rng.below(Kind.all.size)])
+      .filter(mistake => mistake.typed.all(letter => known.has(letter)))
+    if rng.below(2) == 0 and rng.choice(possible) is some(mistake) {
+      time = sent[at + mistake.count - 1].end + lag
+      keys.append(mistake.typed.map(letter => Keypress { letter, at: time }))
+      if mistake.typed.has(sent[at].letter) { copied.push(at) }
+      mistakes += 1
+      at += mistake.count
+    } else {
+      keys.push(Keypress { letter: sent[at].letter, at: sent[at].end + lag })
+      copied.push(at)
+      at += 1
+    }
+  }
+
+  marks = marking.mark_copy(sent, keys)
+  right = marks.filter(mark => mark.verdict is :right).map(mark => mark.letter)
+  expect marks.size - right.size <= mistakes
+  if marks.size - right.size == mistakes { expect right == copied }
+}
