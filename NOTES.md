@@ -1,18 +1,17 @@
 # Notes
 
 ## Open questions
-- SPEC.md doesn't say how much lag to allow. There's no limit: a learner may type the whole message after its last flash. The price is that a wrong key which happens to match an earlier letter is taken as a late copy of it, however steady the learner's lag. Someone who reads T E as E T is told that T was right. With three mistakes it can break rule 3: for E T N A, someone who misses two letters, copies N and splits A is told that E and T were right and N was missed. Should a steady lag outweigh having the most letters right? Explanations would be truer, but some scores would be lower.
-- A key that's two letters' flashes joined, such as S for I and E, could also be a miscount of the first and a miss of the second. If it came after the second began, it's taken as run together, even when the learner's steady lag points to the first. Likewise, missing the first of a double letter and adding a key after the second is taken as misreading the second. Should lag outweigh the simpler explanation?
-- SPEC.md only speaks of two letters that run together. Three, such as D for T E E, are explained as a miscount and two misses. Should they have words of their own?
+None.
 
 ## Rules that must always hold
 1. A long flash is scheduled for exactly three times as long as a short one, at any speed.
 2. I'm only sent letters that I've been introduced to. A letter that I earn is blinked by itself, to its end, before my next message, whichever keys I press. So is the newest letter of a run that starts with more than three.
-3. If I miss one letter, the letters that I copy correctly after it are still marked right, however far behind I type.
+3. However far behind I type, a perfect copy is all right, and if I miss one letter, the letters that I copy correctly after it are still marked right.
 4. A letter is only marked right if I typed that letter, and not before it began.
 5. I'm only told that I ran two letters together if what I typed is their flashes joined, and that I miscounted if it's one letter with flashes lost or added. If that's my only mistake, it's the one that I'm told of, however far behind I type.
 6. New letters come one at a time, and pauses get shorter, only when I copy well. A pause is never shorter than Morse code's own, which is three short flashes.
 7. A message never counts if the lamp was late by half a short flash or more.
+8. If I type each key before the next letter begins, my keys are only matched to earlier letters where that explains my copy with fewer mistakes than the best prompt reading, which README.md defines.
 
 ## Other rules
 - Letters are taught in the order E T A N I M S O R H D U C L P G W K F B Y V J X Q Z. There are no digits or punctuation.
@@ -22,6 +21,7 @@
 - The score is the letters that are right, out of those sent plus any extra keys. A star takes nine in ten, with every one of the newest letter right. Under six in ten lengthens the pause by one short flash, up to twelve. Stars are never lost.
 - Once Z has its four stars, each good copy shortens the pause.
 - Nothing is saved between runs, for now. The options that are printed at the end don't include stars, so a new run starts with none.
-- If one key could be for either half of a double letter, because both had begun, the first is blamed. So is the first of two letters that are typed in the wrong order: it's missed, and its key is extra. When there's no telling which of several like flashes was lost, the last is named.
+- Between two prompt readings that are as good, or two at any lag with as many letters right, the likelier mistakes win, going by the flashes and by the learner's usual lag in that reading.
+- If one key could be for either half of a double letter, because both had begun, the first is blamed. So is the first of two letters that are typed in the wrong order once both have begun: it's missed, and its key is extra. When there's no telling which of several like flashes was lost, the last is named.
 - A message that's stopped with Esc doesn't count. Nor does one in which the lamp was held up: by Ctrl-Z before its last flash is over, or by any change, on or off, that's late by half a short flash or more.
 - Keys that aren't letters, and pasted text, aren't part of a copy.

@@ -30,6 +30,16 @@ You start with E, T and A. A good copy earns a star. The second star shortens th
 | Held up | After Ctrl-Z, or if the lamp is half a short flash late, the message doesn't count. Enter sends another, and Esc goes to the chart. |
 | Your copy | Enter goes on, Space blinks the message again with its letters, the arrows scroll, and Esc goes to the chart. |
 
+## How a copy is marked
+The keys can't always settle what happened, so your copy is read in two ways. Every mark that isn't right is one mistake.
+
+- A *prompt reading* marks each key only against its *own letter*, the last that had begun when the key came, or as extra. A key before the first flash has no own letter. Both keys of a split have that letter as their own, and a key for two letters run together has the second. The best prompt reading has the most letters right, and then the fewest mistakes.
+- A reading *at any lag* may match a key to any letter that had begun, and has as many letters right as it can.
+
+If the best prompt reading has no more mistakes than the other, it's the one that's shown, scored and practiced from, even if it scores lower. Otherwise the reading at any lag stands.
+
+With several mistakes, the marking is a guess, and may blame the wrong letter. One mistake is preferred to two, so S for I E is run together once E has begun. Only two letters are ever said to have run together, never three.
+
 ## What's proved
 The proofs cover every message, copy and speed, for calls that don't panic. They take the table of each letter's flashes as given. The longer rules are in src/*_rules.stet.
 
@@ -42,7 +52,8 @@ The proofs cover every message, copy and speed, for calls that don't panic. They
 **Marking**
 - What's marked is the message that was sent, against the keys that you typed and didn't erase, at the times that they came. What each key on the keyboard does, and reading the clock, are only tested.
 - Every letter and key gets exactly one mark. A letter is only marked right if you typed it, and not before it began. Two are only marked as run together if your key is their flashes joined.
-- If you miss one letter and copy the rest, with any lag, every key is marked right, and so is every letter after the missed one. With other mistakes too, as many letters are marked right as any way of lining up the copy could give, but which ones they are is only tested.
+- You're marked by a best prompt reading, unless the reading at any lag has fewer mistakes. Then as many letters are marked right as any way of lining up the copy could give. How ties are broken is only tested.
+- With any lag, a perfect copy is all right. If you miss one letter and copy the rest, every key is marked right, and so is every letter after the missed one.
 - If your only mistake is to misread one letter, run two together or split one, then with any lag it's marked as that, in its own place, and all the rest is marked right. Whether a misread letter is called a miscount is only tested.
 
 **Moving on**
@@ -52,8 +63,8 @@ The proofs cover every message, copy and speed, for calls that don't panic. They
 
 ## What's only tested
 - The code for each letter, and the flashes that are named as lost, added or misjudged, are tested for every letter and pair of letters.
-- The words that explain a mistake are tested by making one known mistake of each kind in drawn messages, at a steady lag, and for every two letters that make a third. A miss and one other mistake are tested in the same way, to see that what's copied after the miss is marked right, though the halves of a double letter may be mixed up. With three mistakes or more that isn't always so (see NOTES.md). Choosing the likeliest explanation for several mistakes is only tested by examples.
-- Ctrl-Z, the screens, the keys and the options are tested by examples and random keys. Each flash and dark on the screen is timed on a simulated clock, for drawn messages and speeds. test/run.py types into the built program.
+- The words that explain a mistake are tested by making one known mistake of each kind in drawn messages, at a steady lag, and for every two letters that make a third. A miss and one other mistake are tested in the same way, to see that what's copied after the miss is marked right, though the halves of a double letter may be mixed up. With three mistakes or more that isn't always so. Drawn learners who keep up, and make any number of mistakes, are tested to be marked right on just the letters that they copied, unless fewer mistakes explain their keys. Choosing the likeliest explanation for several mistakes is only tested by examples.
+- Ctrl-Z, the screens, the keys and the options are tested by examples and random keys. Each flash and dark on the screen is timed on a simulated clock, for drawn messages and speeds. test/run.py types into the built program, and stalls it.
 
 ## What's checked as it runs
 The options' ranges are checked at the start. Indexes and arithmetic that the compiler can't show to be safe are checked each time, as is that a score's fumbled letters are ones that you know. If one of those failed, that key or tick would be undone.

@@ -196,12 +196,6 @@ pub fn App.check_copy(edit self) {
   playing = @playback else return
   if @is_sending() { return }
 
-  prove if is_perfect_copy(self) {
-    review.letters_copied(playing.transmission, keys) == keys.size
-  } by {
-    marking.all_are_right(playing.transmission.letters, keys, keys.size)
-  }
-
   marked = Review.new(playing.transmission, keys)
 
   // allow(slow-guard): It checks a message's dozen letters once.

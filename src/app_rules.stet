@@ -57,8 +57,6 @@ spec fn is_good_copy(state: App) -> Bool {
 spec fn is_perfect_copy(state: App) -> Bool {
   :copying(keys) = state.stage else return false
   playing = state.playback else return false
-  sent = playing.transmission.letters
   lamp.is_over(playing.transmission, playing.shown)
-    and keys.size == sent.size
-    and marking.starts_right(sent, keys, keys.size)
+    and marking.is_perfect(playing.transmission.letters, keys)
 }

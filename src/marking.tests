@@ -89,6 +89,28 @@ test "keys go with earlier letters where that makes fewer mistakes" {
   expect verdicts("neat tent", ["n", "e", "a", "t", "n", "t", "n", "t"], 60_000) == "....+.-.."
   expect verdicts("tea at ten", ["t", "", "a", "a", "t", "t", "e", "n"], 1600) == ".-......"
   expect verdicts("meet", ["m", "", "ea", "t"]) == "..?."
+  expect verdicts("teh", ["e", "t", "so"]) == "+.??"
+}
+
+test "a key before the first flash has no letter of its own" {
+  sent = send("te")
+  (early, expected) = each((1, "+-."), (0, ".."))
+  keys = [
+    Keypress { letter: :t, at: sent[0].start - early },
+    Keypress { letter: :e, at: sent[1].end },
+  ]
+  expect mark_copy(sent, keys).map(mark => symbol(mark.verdict)).join("") == expected
+}
+
+test "a split is only prompt if both of its keys come before the next letter" {
+  expect verdicts("etnam", ["", "", "n", "et", "m"]) == "--./."
+  expect verdicts("etnam", ["", "", "n", "e", "tm"]) == "+..--."
+}
+
+test "of two prompt readings with as many mistakes, the likelier is taken" {
+  // S is H with one flash lost, and O looks quite different.
+  expect verdicts("teah", ["e", "t", "a", "so"]) == "??.?+"
+  expect verdicts("teah", ["e", "t", "a", "os"]) == "??.+?"
 }
 
 // With so few letters, they often repeat and run together.

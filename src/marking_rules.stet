@@ -74,7 +74,13 @@ spec fn is_possible(sent: [Sent], keys: [Keypress], i: Int, j: Int, reading: Rea
     and reading.right == most_right(sent, keys, from_i, from_j) + gained
 }
 
-spec fn is_best(sent: [Sent], keys: [Keypress], i: Int, j: Int, reading: Reading) -> Bool {
+spec fn is_best_at_any_lag(
+  sent: [Sent],
+  keys: [Keypress],
+  i: Int,
+  j: Int,
+  reading: Reading,
+) -> Bool {
   reading.right == most_right(sent, keys, i, j)
     and (if i > 0 or j > 0 { is_possible(sent, keys, i, j, reading) })
     and (reading.last is :right) == holds(sent, keys, :right, i - 1, j - 1)
@@ -84,8 +90,47 @@ spec fn is_best(sent: [Sent], keys: [Keypress], i: Int, j: Int, reading: Reading
     and is_preferred(sent, keys, :split, i, j, reading)
 }
 
-spec fn is_best_row(sent: [Sent], keys: [Keypress], i: Int, row: [Reading]) -> Bool {
-  every j, reading in row { is_best(sent, keys, i, j, reading) }
+spec fn is_best(
+  sent: [Sent],
+  keys: [Keypress],
+  pace: Pace,
+  i: Int,
+  j: Int,
+  reading: Reading,
+) -> Bool {
+  match pace {
+    :prompt => is_best_promptly(sent, keys, i, j, reading)
+    :any_lag => is_best_at_any_lag(sent, keys, i, j, reading)
+  }
+}
+
+spec fn is_best_row(sent: [Sent], keys: [Keypress], pace: Pace, i: Int, row: [Reading]) -> Bool {
+  every j, reading in row { is_best(sent, keys, pace, i, j, reading) }
+}
+
+// What's known of each of a copy's two markings, before one is chosen.
+spec fn is_best_at_pace(sent: [Sent], keys: [Keypress], pace: Pace, marks: [Mark]) -> Bool {
+  accounts_for_all(marks, sent.size, keys.size)
+    and (every mark in marks { is_true(sent, keys, mark) })
+    and match pace {
+      :prompt => is_prompt(sent, keys, marks)
+        and tally(marks) == best_prompt(sent, keys, sent.size, keys.size)
+      :any_lag => tally(marks).right == most_right(sent, keys, sent.size, keys.size)
+        and gives_simple_answers(sent, keys, marks)
+    }
+}
+
+// If the copy is perfect, or has just one mistake, that's what the marks say.
+spec fn gives_simple_answers(sent: [Sent], keys: [Keypress], marks: [Mark]) -> Bool {
+  (if is_perfect(sent, keys) { tally(marks).mistakes == 0 })
+    and (every missed in 0..sent.size {
+      if misses_only(sent, keys, missed) {
+        tally(marks).mistakes == 1 and every mark in marks { forgives(mark, missed) }
+      }
+    })
+    and every mistake: Mark {
+      if is_only_mistake(sent, keys, mistake) { reports_only(marks, mistake) }
+    }
 }
 
 // One more letter, or one more key, adds no more than one letter that's right.
@@ -117,7 +162,9 @@ proof fn stays_in_step(
   reading: Reading,
 ) {
   require misses_only(sent, keys, missed) and is_in_step(i, j, missed) and missed >= 0
-  require 0 < i <= sent.size and 0 <= j <= keys.size and is_best(sent, keys, i, j, reading)
+  require 0 < i <= sent.size
+    and 0 <= j <= keys.size
+    and is_best_at_any_lag(sent, keys, i, j, reading)
   claim reading.last is :right or (reading.last is :missed and i - 1 <= missed)
   claim is_in_step(i - reading.last.letters, j - reading.last.keys, missed)
 
@@ -127,6 +174,10 @@ proof fn stays_in_step(
 // The first `count` keys copy the first `count` letters, one for one.
 pub spec fn starts_right(sent: [Sent], keys: [Keypress], count: Int) -> Bool {
   0 <= count <= min(sent.size, keys.size) and every at in 0..count { copies(keys[at], sent[at]) }
+}
+
+pub spec fn is_perfect(sent: [Sent], keys: [Keypress]) -> Bool {
+  keys.size == sent.size and starts_right(sent, keys, keys.size)
 }
 
 pub proof fn all_are_right(sent: [Sent], keys: [Keypress], count: Int) {

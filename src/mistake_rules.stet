@@ -14,7 +14,9 @@ pub spec fn is_only_mistake(sent: [Sent], keys: [Keypress], mistake: Mark) -> Bo
 }
 
 pub spec fn reports_only(marks: [Mark], mistake: Mark) -> Bool {
-  marks.has(mistake) and every mark in marks { mark == mistake or mark.verdict is :right }
+  marks.has(mistake)
+    and tally(marks).mistakes == 1
+    and every mark in marks { mark == mistake or mark.verdict is :right }
 }
 
 // What a reading must cost, going by how many of its letters and keys aren't right.
@@ -71,7 +73,7 @@ proof fn finds_the_mistake(
   j: Int,
   reading: Reading,
 ) {
-  require is_only_mistake(sent, keys, mistake) and is_best(sent, keys, i, j, reading)
+  require is_only_mistake(sent, keys, mistake) and is_best_at_any_lag(sent, keys, i, j, reading)
   require 0 <= i <= sent.size and 0 <= j <= keys.size and i + j > 0
   claim if is_before(mistake, i, j) { reading.last is :right }
   claim if is_after(mistake, i, j) {

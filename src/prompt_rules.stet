@@ -42,6 +42,10 @@ spec fn Tally.with_mark(self, verdict: Verdict) -> Tally {
   }
 }
 
+spec fn Tally.plus(self, other: Tally) -> Tally {
+  Tally { right: @right + other.right, mistakes: @mistakes + other.mistakes }
+}
+
 spec fn Tally.beats(self, other: Tally) -> Bool {
   @right > other.right or (@right == other.right and @mistakes < other.mistakes)
 }
@@ -52,6 +56,7 @@ spec fn better(first: Tally, second: Tally) -> Tally {
 
 // The tally of the best prompt reading of the first i letters and the first j keys.
 spec fn best_prompt(sent: [Sent], keys: [Keypress], i: Int, j: Int) -> Tally {
+  claim if i <= sent.size and j <= keys.size { result.right <= most_right(sent, keys, i, j) }
   decreases max(i, 0) + max(j, 0)
 
   if i <= 0 or j <= 0 { return Tally { right: 0, mistakes: i + j } }
@@ -95,5 +100,132 @@ pub proof fn none_beats_the_best(sent: [Sent], keys: [Keypress], marks: [Mark], 
 
   if marks.last() is some(last) {
     none_beats_the_best(sent, keys, marks[..marks.size - 1], last.letter, last.key)
+  }
+}
+
+spec fn Reading.tally(self) -> Tally { Tally { right: @right, mistakes: @mistakes } }
+
+// The reading's last verdict is prompt, and what comes before that is a best prompt reading.
+spec fn is_possible_promptly(
+  sent: [Sent],
+  keys: [Keypress],
+  i: Int,
+  j: Int,
+  reading: Reading,
+) -> Bool {
+  (from_i, from_j) = (i - reading.last.letters, j - reading.last.keys)
+  holds_promptly(sent, keys, reading.last, from_i, from_j)
+    and reading.tally() == best_prompt(sent, keys, from_i, from_j).with_mark(reading.last)
+}
+
+spec fn is_best_promptly(sent: [Sent], keys: [Keypress], i: Int, j: Int, reading: Reading) -> Bool {
+  reading.tally() == best_prompt(sent, keys, i, j)
+    and if i > 0 or j > 0 { is_possible_promptly(sent, keys, i, j, reading) }
+}
+
+// No prompt reading that ends with this verdict beats this one.
+spec fn is_as_good_as(
+  sent: [Sent],
+  keys: [Keypress],
+  verdict: Verdict,
+  i: Int,
+  j: Int,
+  reading: Reading,
+) -> Bool {
+  (from_i, from_j) = (i - verdict.letters, j - verdict.keys)
+  if holds_promptly(sent, keys, verdict, from_i, from_j) {
+    not best_prompt(sent, keys, from_i, from_j).with_mark(verdict).beats(reading.tally())
+  }
+}
+
+// At best, one more letter or one more key turns one mistake into a letter that's right.
+proof fn improves_slowly(sent: [Sent], keys: [Keypress], i: Int, j: Int) {
+  require 0 <= i <= sent.size and 0 <= j <= keys.size
+
+  spec best = best_prompt(sent, keys, i, j)
+  spec gain = Tally { right: 1, mistakes: -1 }
+  claim if i > 0 { not best.beats(best_prompt(sent, keys, i - 1, j).plus(gain)) }
+  claim if j > 0 { not best.beats(best_prompt(sent, keys, i, j - 1).plus(gain)) }
+
+  decreases i + j
+
+  if i > 0 { improves_slowly(sent, keys, i - 1, j) }
+  if j > 0 { improves_slowly(sent, keys, i, j - 1) }
+}
+
+// A prompt reading can't explain a copy's one mistake by a different one.
+proof fn keeps_simple_answers(sent: [Sent], keys: [Keypress], marks: [Mark]) {
+  require accounts_for_all(marks, sent.size, keys.size) and is_prompt(sent, keys, marks)
+  claim if tally(marks).mistakes == 0 { tally(marks).right == sent.size } by {
+    pairs_off(sent, keys, marks, sent.size, keys.size)
+  }
+
+  claim every missed in 0..sent.size {
+    if tally(marks).mistakes <= 1 and misses_only(sent, keys, missed) {
+      every mark in marks { forgives(mark, missed) }
+    }
+  } by {
+    keeps_the_miss(sent, keys, marks, keys.size, missed)
+  }
+
+  claim every mistake: Mark {
+    if tally(marks).mistakes <= 1 and is_only_mistake(sent, keys, mistake) {
+      reports_only(marks, mistake)
+    }
+  } by {
+    keeps_the_mistake(sent, keys, marks, sent.size, keys.size, mistake)
+  }
+}
+
+// With no mistakes, each key is a prompt copy of the letter at its own position.
+proof fn pairs_off(sent: [Sent], keys: [Keypress], marks: [Mark], i: Int, j: Int) {
+  require accounts_for_all(marks, i, j) and is_prompt(sent, keys, marks)
+  require tally(marks).mistakes == 0
+  claim i == j == tally(marks).right and starts_right(sent, keys, i)
+  claim if i > 0 { is_own_letter(sent, keys[i - 1], i - 1) }
+
+  if marks.last() is some(last) {
+    pairs_off(sent, keys, marks[..marks.size - 1], last.letter, last.key)
+  }
+}
+
+// To blame a letter after the missed one, it would have to pair a key with the letter before its
+// own.
+proof fn keeps_the_miss(sent: [Sent], keys: [Keypress], marks: [Mark], j: Int, missed: Int) {
+  require accounts_for_all(marks, j + 1, j) and is_prompt(sent, keys, marks)
+  require tally(marks).mistakes <= 1 and misses_only(sent, keys, missed) and missed >= 0
+  claim every mark in marks { forgives(mark, missed) }
+
+  if marks.last() is some(last) {
+    before = marks[..marks.size - 1]
+    if last.verdict is :right {
+      keeps_the_miss(sent, keys, before, last.key, missed)
+    } else {
+      pairs_off(sent, keys, before, last.letter, last.key)
+    }
+  }
+}
+
+proof fn keeps_the_mistake(
+  sent: [Sent],
+  keys: [Keypress],
+  marks: [Mark],
+  i: Int,
+  j: Int,
+  mistake: Mark,
+) {
+  require accounts_for_all(marks, i, j) and is_prompt(sent, keys, marks)
+  require tally(marks).mistakes <= 1
+    and is_only_mistake(sent, keys, mistake)
+    and is_after(mistake, i, j)
+  claim reports_only(marks, mistake)
+
+  if marks.last() is some(last) {
+    before = marks[..marks.size - 1]
+    if last.verdict is :right {
+      keeps_the_mistake(sent, keys, before, last.letter, last.key, mistake)
+    } else {
+      pairs_off(sent, keys, before, last.letter, last.key)
+    }
   }
 }

@@ -15,7 +15,8 @@ pub type Review {
   claim @marks == marking.mark_copy(@transmission.letters, @keys)
   claim marking.accounts_for_all(@marks, @transmission.letters.size, @keys.size)
   claim every mark in @marks { marking.is_true(@transmission.letters, @keys, mark) }
-  claim @marks.count(mark => mark.verdict is :right) == letters_copied(@transmission, @keys)
+  claim @marks.count(mark => mark.verdict is :right) <= letters_copied(@transmission, @keys)
+  claim marking.is_best_explanation(@transmission.letters, @keys, @marks)
 
 pub fn Review.new(take transmission: Transmission, take keys: List<Keypress>) -> Review {
   claim result.transmission == transmission and result.keys == keys
@@ -42,7 +43,7 @@ pub fn Review.score(self) -> Score {
   claim is_score_of(self, result)
 
   // However the mistakes are explained, a score doesn't flatter a copy, and wrong keys cost points.
-  claim result.right == letters_copied(@transmission, @keys)
+  claim result.right <= letters_copied(@transmission, @keys)
   claim result.out_of >= @transmission.letters.size
   claim @keys.size - result.right <= 2 * (result.out_of - result.right)
 
