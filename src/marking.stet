@@ -226,18 +226,13 @@ fn best_reading(
   }
 
   for tried, verdict in [Verdict.extra, :split, :run_together, :misread] {
+    spec verdicts = [Verdict.extra, :split, :run_together, :misread]
+
     invariant chosen.last is not :right
     invariant if pace is :prompt {
-      is_possible_promptly(sent, keys, i, j, chosen) and every at in 0..tried + 1 {
-        is_as_good_as(
-          sent,
-          keys,
-          [Verdict.missed, :extra, :split, :run_together, :misread][at],
-          i,
-          j,
-          chosen,
-        )
-      }
+      is_possible_promptly(sent, keys, i, j, chosen)
+        and is_as_good_as(sent, keys, :missed, i, j, chosen)
+        and every at in 0..tried { is_as_good_as(sent, keys, verdicts[at], i, j, chosen) }
     }
 
     // It's as good as missing the last letter, and then as good as an extra key too.
@@ -246,16 +241,7 @@ fn best_reading(
         and chosen.right >= most_right(sent, keys, i - 1, j)
         and (if tried > 0 { chosen.right >= most_right(sent, keys, i, j - 1) })
         and is_priced(i, j, chosen)
-        and every at in 0..tried {
-          is_preferred(
-            sent,
-            keys,
-            [Verdict.extra, :split, :run_together, :misread][at],
-            i,
-            j,
-            chosen,
-          )
-        }
+        and every at in 0..tried { is_preferred(sent, keys, verdicts[at], i, j, chosen) }
     }
 
     if not can_end_with(sent, keys, pace, verdict, i, j) { continue }

@@ -206,6 +206,7 @@ proof fn keeps_the_miss(sent: [Sent], keys: [Keypress], marks: [Mark], j: Int, m
   }
 }
 
+// None of the mistake's letters can be marked right, so the one wrong mark has to be the mistake.
 proof fn keeps_the_mistake(
   sent: [Sent],
   keys: [Keypress],
