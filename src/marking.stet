@@ -208,8 +208,7 @@ fn best_reading(
 
   proof grows_slowly(sent, keys, i - 1, j)
   proof grows_slowly(sent, keys, i, max(j - 1, 0))
-  proof improves_slowly(sent, keys, i - 1, j)
-  proof improves_slowly(sent, keys, i, max(j - 1, 0))
+  proof match_is_best(sent, keys, i, j)
 
   // Taking a match never loses one elsewhere. And since the marks are read off from the end, when
   // one of a double letter is missed, the blame falls on the first and never on what follows it.
@@ -241,6 +240,7 @@ fn best_reading(
         and chosen.right >= most_right(sent, keys, i - 1, j)
         and (if tried > 0 { chosen.right >= most_right(sent, keys, i, j - 1) })
         and is_priced(i, j, chosen)
+        and is_ranked(sent, keys, i, j, chosen)
         and every at in 0..tried { is_preferred(sent, keys, verdicts[at], i, j, chosen) }
     }
 
@@ -250,6 +250,7 @@ fn best_reading(
     before = if mark.letter == i { row[mark.key] } else { best[mark.letter][mark.key] }
     cost = before.cost + cost_of(sent, keys, mark, expected_lag)
     reading = Reading { right: before.right, mistakes: before.mistakes + 1, cost, last: verdict }
+    prove if pace is :any_lag { is_ranked(sent, keys, i, j, reading) }
 
     // In a tie with a miss, a key that came after the letter began is the later mistake. So of two
     // letters that are swapped, the blame falls on the first and never on what follows it.
@@ -257,6 +258,7 @@ fn best_reading(
     if reading.is_better(chosen, pace, wins_tie) { chosen = reading }
   }
 
+  proof if pace is :prompt { all_were_tried(sent, keys, i, j, chosen) }
   chosen
 }
 

@@ -29,7 +29,16 @@ spec fn is_priced(i: Int, j: Int, reading: Reading) -> Bool {
   }
 }
 
-// If this verdict could be true here, and all before it is right, then the reading ends with it.
+// This mistake could be true here, with all before it right and none of its own keys.
+spec fn is_first_mistake(sent: [Sent], keys: [Keypress], verdict: Verdict, i: Int, j: Int) -> Bool {
+  count = i - verdict.letters
+  verdict is :misread | :run_together | :split
+    and count == j - verdict.keys
+    and holds(sent, keys, verdict, count, count)
+    and most_right(sent, keys, count, count) == count
+    and most_right(sent, keys, i, j) == count
+}
+
 spec fn is_preferred(
   sent: [Sent],
   keys: [Keypress],
@@ -38,16 +47,18 @@ spec fn is_preferred(
   j: Int,
   reading: Reading,
 ) -> Bool {
-  count = i - verdict.letters
-  if verdict is not :extra
-      and count == j - verdict.keys
-      and holds(sent, keys, verdict, count, count)
-      and most_right(sent, keys, count, count) == count
-      and most_right(sent, keys, i, j) == count {
-    reading.last == verdict
-      and reading.right == count
-      and reading.cost
-        < if verdict is :misread { 2 * unpaired_cost } else { misread_cost + unpaired_cost }
+  if is_first_mistake(sent, keys, verdict, i, j) { reading.last == verdict }
+}
+
+// Only the reading that ends with a first mistake has that many letters right at so low a cost.
+spec fn is_ranked(sent: [Sent], keys: [Keypress], i: Int, j: Int, reading: Reading) -> Bool {
+  every verdict: Verdict {
+    if is_first_mistake(sent, keys, verdict, i, j) {
+      count = i - verdict.letters
+      limit = if verdict is :misread { 2 * unpaired_cost } else { misread_cost + unpaired_cost }
+      reading.right <= count
+        and (reading.last == verdict) == (reading.right == count and reading.cost < limit)
+    }
   }
 }
 

@@ -153,6 +153,21 @@ proof fn improves_slowly(sent: [Sent], keys: [Keypress], i: Int, j: Int) {
   if j > 0 { improves_slowly(sent, keys, i, j - 1) }
 }
 
+proof fn match_is_best(sent: [Sent], keys: [Keypress], i: Int, j: Int) {
+  claim if holds_promptly(sent, keys, :right, i - 1, j - 1) {
+    best_prompt(sent, keys, i, j) == best_prompt(sent, keys, i - 1, j - 1).with_mark(:right)
+  } by {
+    improves_slowly(sent, keys, i - 1, j)
+    improves_slowly(sent, keys, i, j - 1)
+  }
+}
+
+proof fn all_were_tried(sent: [Sent], keys: [Keypress], i: Int, j: Int, reading: Reading) {
+  require is_possible_promptly(sent, keys, i, j, reading)
+  require every verdict: Verdict { is_as_good_as(sent, keys, verdict, i, j, reading) }
+  claim is_best_promptly(sent, keys, i, j, reading)
+}
+
 // A prompt reading can't explain a copy's one mistake by a different one.
 proof fn keeps_simple_answers(sent: [Sent], keys: [Keypress], marks: [Mark]) {
   require accounts_for_all(marks, sent.size, keys.size) and is_prompt(sent, keys, marks)
