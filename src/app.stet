@@ -9,6 +9,7 @@ import ./marking { Keypress }
 import ./morse { Letter }
 import ./playback { Playback }
 import ./progress { Change, Progress }
+import ./record { Record }
 import ./review { Review }
 
 pub type Stage =
@@ -19,6 +20,7 @@ pub type Stage =
 
 pub type App {
   pub readonly progress: Progress,
+  pub readonly record: Record,
   pub readonly stage: Stage = :studying,
   pub readonly playback: Playback? = none,
   pub readonly unseen: Letter? = none,  // A new letter that hasn't yet been blinked to its end.
@@ -51,7 +53,7 @@ pub type App {
   // Whatever the learner does, only a finished copy counts, and only a good one makes things
   // harder.
   claim every method {
-    @progress == old @progress or has_marked_copy(old self, self)
+    (@progress == old @progress and @record == old @record) or has_marked_copy(old self, self)
   }
   claim every method {
     if has_moved_on(old @progress, @progress) { is_good_copy(old self) }
@@ -74,7 +76,7 @@ pub fn App.new(take progress: Progress, short_flash: ShortFlash, seed: u64) -> A
   claim result.progress == progress and result.playback is none
 
   unseen = progress.last_earned()
-  App { progress, unseen, short_flash, rng: random.new(seed) }
+  App { progress, record: Record.new(), unseen, short_flash, rng: random.new(seed) }
 }
 
 fn App.play(edit self, message: [Symbol], now: Duration) {
@@ -200,6 +202,7 @@ pub fn App.check_copy(edit self) {
 
   // allow(slow-guard): It checks a message's dozen letters once.
   change = @progress.record(marked.score())
+  @record.add(marked)
   @stage = :reviewing(marked, change)
   @playback = none
   if change is :new_letter(letter) { @unseen = letter }

@@ -22,8 +22,8 @@ spec fn is_same_copy(before: App, after: App) -> Bool {
     and later.started == earlier.started
 }
 
-// The message had ended. The keys that were typed have been marked against it, and their score has
-// been recorded.
+// The message had ended. The keys that were typed have been marked against it, and their score and
+// tries have been recorded.
 spec fn has_marked_copy(before: App, after: App) -> Bool {
   before.stage is :copying(keys)
     and before.playback is some(playing)
@@ -31,6 +31,7 @@ spec fn has_marked_copy(before: App, after: App) -> Bool {
     and after.stage is :reviewing(marked, change)
     and marked.transmission == playing.transmission
     and marked.keys == keys
+    and record.has_added(before.record, marked, after.record)
     and progress.is_reported(before.progress, change, after.progress)
     and any score: progress.Score {
       review.is_score_of(marked, score)

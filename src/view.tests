@@ -250,6 +250,21 @@ test "a message that's stopped doesn't count" {
   expect learner.sees("quit") and learner.watch().is_empty() and learner.app.progress == before
 }
 
+test "a marked copy goes in the record, and a stopped or held-up message or a replay doesn't" {
+  var learner = Learner.new()
+  learner.copy_perfectly()
+  before = learner.app.record
+  expect before.copies == 1 and before.tries_of(:a).has(:right)
+
+  learner.press(" ")
+  _ = learner.watch()
+  learner.press("\r\rtt")
+  learner.press("\x1b")
+  learner.press("\rtt")
+  learner.suspend()
+  expect learner.sees("held up") and learner.app.record == before
+}
+
 test "a new letter is shown and blinked before any message has it" {
   var learner = Learner.new()
   for _ in 0..4 { learner.copy_perfectly() }

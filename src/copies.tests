@@ -1,0 +1,30 @@
+// Marked copies for other tests to use.
+import ./lamp { Timing, Transmission }
+import ./marking { Keypress }
+import ./morse { Letter }
+import ./review { Review }
+
+// `typed` has a word for each letter that's sent, with the keys that come 400 ms after its end, or
+// a dot for none.
+pub fn copied(text: Str, typed: Str) -> Review {
+  message = lamp.parse_message(text) else panic("not a message")
+  transmission = Transmission.new(message, Timing { short_flash: 250, pause: 6 })
+  var keys = List<Keypress>()
+  for at, word in typed.words().list() {
+    for letter in word.char_list().filter_map(char => Letter.from_char(char)) {
+      keys.push(Keypress { letter, at: transmission.letters[at].end + 400 })
+    }
+  }
+
+  Review.new(transmission, keys)
+}
+
+// Ann has seven letters. She takes S for I, and runs T and E together.
+pub fn by_ann() -> List<Review> {
+  [
+    copied("mess tent", "m e i i . n n t"),
+    copied("i see mist", "i i e e m i s t"),
+    copied("mess tent", "m e s s . n n t"),
+    copied("mess tent", "m e s s . n n t"),
+  ]
+}
