@@ -30,6 +30,7 @@ pub type App {
   // The lamp only ever blinks letters that have been introduced.
   claim if @playback is some(playing) { is_introduced(playing.transmission, @progress) }
   claim if @stage is :reviewing(marked, _) { is_introduced(marked.transmission, @progress) }
+  claim @record.is_within(@progress.letters)
 
   // What's being copied is never empty, and is sent at the learner's own speed and pause.
   claim if @stage is :copying(_) {
@@ -153,13 +154,30 @@ pub fn App.go_on(edit self, now: Duration) {
       and any sent in playing.transmission.letters { Int(sent.letter) == @progress.letters - 1 }
   }
 
+  // Every message has the weak letter that most needs practice.
+  claim every letter: Letter {
+    if old @unseen is none and most_needs_practice(old self, letter) {
+      @playback is some(playing)
+        and any sent in playing.transmission.letters { sent.letter == letter }
+    }
+  }
+
   if @is_introducing() { return }
   if @unseen is some(letter) { return @demonstrate(letter, now) }
 
-  (focus, other) = @progress.letters_to_practice(edit @rng)
-  message = compose.message(@progress.known(), focus, other, edit @rng)
+  weakest = @weak_letter_to_practice()
+  (focus, other) = @progress.letters_to_practice(weakest, edit @rng)
+  message = compose.message(@progress.known(), focus, other, weakest == other, edit @rng)
   @play(message, now)
   @stage = :copying([])
+}
+
+// The newest letter is left out for as long as every message has it anyway.
+fn App.weak_letter_to_practice(self) -> Letter? {
+  claim every letter: Letter { (result == letter) == most_needs_practice(self, letter) }
+
+  weak = @record.weak_letters()
+  weak.first_where(letter => @progress.has_learned_all() or letter != @progress.newest())
 }
 
 pub fn App.type_letter(edit self, letter: Letter, now: Duration) {

@@ -5,17 +5,24 @@ import ./morse { Letter }
 import ./vocabulary { Message }
 
 // Returns a saying, two words, or pairs of letters that can't be guessed. The message always
-// has `focus` in it, which is the letter to practice, and has `other` too unless it's a saying.
-pub fn message(known: [Letter], focus: Letter, other: Letter, edit rng: Rng) -> Message {
+// has `focus` in it, which is the letter to practice, and has `other` too. Only a saying may
+// leave that out, and not if `needs_both`.
+pub fn message(
+  known: [Letter],
+  focus: Letter,
+  other: Letter,
+  needs_both: Bool,
+  edit rng: Rng,
+) -> Message {
   proved require known.has(focus) and known.has(other)
   claim every symbol in result { known.has(symbol.letter) }
   claim result.any(symbol => symbol.letter == focus)
-  claim result.any(symbol => symbol.letter == other) or vocabulary.sayings.has(result)
+  claim result.any(symbol => symbol.letter == other)
+    or (not needs_both and vocabulary.sayings.has(result))
 
   style = rng.below(3)
-  if style == 0 and pick(vocabulary.sayings, known, focus, edit rng) is some(saying) {
-    return saying
-  }
+  sayings = vocabulary.sayings.filter(saying => not needs_both or is_suitable(saying, known, other))
+  if style == 0 and pick(sayings, known, focus, edit rng) is some(saying) { return saying }
 
   first = word(known, focus, style == 1, edit rng)
   second = word(known, other, style == 1, edit rng)

@@ -7,7 +7,7 @@ test "a message is short, and has the letter to practice and no unknown ones" (
   known = Letter.all[..count]
   var rng = random.new(seed)
   focus = known[rng.below(count)]
-  sent = message(known, focus, known[rng.below(count)], edit rng)
+  sent = message(known, focus, known[rng.below(count)], each(false, true), edit rng)
   expect sent.all(symbol => Int(symbol.letter) < count)
   expect sent.any(symbol => symbol.letter == focus)
   expect 4 <= sent.size <= 13 and sent[0].starts_word
@@ -24,6 +24,17 @@ test "each new letter can be practiced in a real word, and from the fourth on in
 
 test "even three letters make many different messages" {
   var rng = random.new(1), seen = Set<Message>()
-  for _ in 0..60 { seen.add(message([:e, :t, :a], :a, :t, edit rng)) }
+  for _ in 0..60 { seen.add(message([:e, :t, :a], :a, :t, false, edit rng)) }
   expect seen.size >= 30
+}
+
+test "a message that needs both letters has them, and may still be a saying" {
+  var rng = random.new(1)
+  sent = List.filled_by(60, _ => message(Letter.all[..7], :s, :a, true, edit rng))
+  expect sent.all(
+    symbols => [Letter.s, Letter.a].all(letter => symbols.any(symbol => symbol.letter == letter))
+  )
+
+  with_n = List.filled_by(60, _ => message(Letter.all[..7], :s, :n, true, edit rng))
+  expect with_n.any(symbols => vocabulary.sayings.has(symbols))
 }

@@ -50,14 +50,21 @@ pub fn Progress.last_earned(self) -> Letter? {
 // Any other letter's last star brings a new letter, and the stars start again.
 pub fn Progress.has_learned_all(self) -> Bool { @stars == stars_per_letter }
 
-// Returns the letter that the next message must have, and a second one to work in.
-pub fn Progress.letters_to_practice(self, edit rng: Rng) -> (Letter, Letter) {
+// Returns the letter that the next message must have, and a second one to work in. One of them is
+// `weakest` if there is one, or else a letter that was just fumbled.
+pub fn Progress.letters_to_practice(self, weakest: Letter?, edit rng: Rng) -> (Letter, Letter) {
+  proved require if weakest is some(letter) { Int(letter) < @letters }
   claim Int(result.0) < @letters and Int(result.1) < @letters
   claim if @stars < 4 { Int(result.0) == @letters - 1 }
-  claim @shaky.is_empty() or @shaky.has(result.0) or @shaky.has(result.1)
+  claim match weakest {
+    some(letter) => result.0 == letter or result.1 == letter
+    none => @shaky.is_empty() or @shaky.has(result.0) or @shaky.has(result.1)
+  }
 
   any_known = Letter.all[rng.below(@letters)]
-  weak = if @shaky.is_empty() {
+  weak = if weakest is some(letter) {
+    letter
+  } else if @shaky.is_empty() {
     Letter.all[rng.below(@letters)]
   } else {
     @shaky[rng.below(@shaky.size)]

@@ -40,14 +40,16 @@ test "there's no star without the newest letter" {
 test "the next message practices the newest letter, and one that was just fumbled" (seed: u32) {
   var progress = Progress.new(10, 7), rng = random.new(seed)
   _ = progress.record(Score { right: 7, out_of: 8, fumbled: [:m] })
-  expect progress.letters_to_practice(edit rng) == (:h, :m)
+  expect progress.letters_to_practice(none, edit rng) == (:h, :m)
+  expect progress.letters_to_practice(:s, edit rng) == (:h, :s)
 }
 
 test "once every letter is learned, a fumbled one is practiced in place of Z" (seed: u32) {
   var progress = Progress.new(26, 7), rng = random.new(seed)
   for _ in 0..4 { _ = progress.record(perfect) }
   _ = progress.record(Score { right: 7, out_of: 8, fumbled: [:m] })
-  expect progress.letters_to_practice(edit rng).0 == :m
+  expect progress.letters_to_practice(none, edit rng).0 == :m
+  expect progress.letters_to_practice(:s, edit rng).0 == :s
 }
 
 test "the letters are taught in their order" {

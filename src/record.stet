@@ -64,3 +64,8 @@ pub fn Record.weak_letters(self) -> List<Letter> {
     .filter(letter => @times_wrong(letter) >= wrong_when_weak)
     .sorted_by(letter => (-@times_wrong(letter), Int(letter)))
 }
+
+// Whether all that was sent is among this many of the first letters.
+pub fn Record.is_within(self, letters: Int) -> Bool {
+  Letter.all.all(letter => Int(letter) < letters or @tries_of(letter).is_empty())
+}

@@ -169,7 +169,7 @@ test "one mistake in a real message, at a steady lag, is the one that's reported
 ) {
   var rng = random.new(seed)
   known = Letter.all[..count]
-  message = compose.message(known, known[count - 1], known[rng.below(count)], edit rng)
+  message = compose.message(known, known[count - 1], known[rng.below(count)], false, edit rng)
   transmission = Transmission.new(message, timing)
   for kind in Kind.all {
     var possible = List<Mistake>()
@@ -227,7 +227,7 @@ test "what's copied after a missed letter is right, whatever one other mistake i
 ) {
   var rng = random.new(seed)
   known = Letter.all[..count]
-  message = compose.message(known, known[count - 1], known[rng.below(count)], edit rng)
+  message = compose.message(known, known[count - 1], known[rng.below(count)], false, edit rng)
   sent = Transmission.new(message, timing).letters
   missed = rng.below(sent.size)
   for kind in Kind.all {
@@ -258,7 +258,7 @@ test "a learner who keeps up is marked on what they did, unless fewer mistakes e
   count = each(3, 4, 6, 26)
   var rng = random.new(seed)
   known = Letter.all[..count]
-  message = compose.message(known, known[count - 1], known[rng.below(count)], edit rng)
+  message = compose.message(known, known[count - 1], known[rng.below(count)], false, edit rng)
   sent = Transmission.new(message, timing).letters
   var keys = List<Keypress>(), copied = List<Size>(), mistakes = 0, at = 0
   while at < sent.size {

@@ -106,6 +106,36 @@ fn Learner.copy_perfectly(edit self) {
   @press("{@message()}\r")
 }
 
+// Asks for a message and keeps up with it, but types nothing for these letters.
+fn Learner.copy_missing(edit self, missed: [Letter]) {
+  @press("\r")
+  playing = @app.playback else panic("nothing is being sent")
+  for sent in playing.transmission.letters {
+    @wait(playing.started + Duration.from_ms(sent.end + 400) - @now)
+    if not missed.has(sent.letter) { @press(sent.letter.name) }
+  }
+
+  @press("\r")
+}
+
+fn Learner.miss_until_weak(edit self, letters: [Letter]) {
+  while not letters.all(letter => @app.record.weak_letters().has(letter)) {
+    @see_newest_letter()
+    @copy_missing(letters)
+  }
+}
+
+// Asks for thirty messages, and stops each of them.
+fn Learner.sample_messages(edit self) -> List<Text> {
+  @see_newest_letter()
+  List.filled_by(30, _ => {
+    @press("\r")
+    message = @message()
+    @press("\x1b")
+    message
+  })
+}
+
 test "the first screen shows the first letters, and nothing flashes until it's asked to" {
   var learner = Learner.new()
   expect learner.sees("E •        T –        A • –") and learner.sees("quit")
@@ -371,6 +401,23 @@ test "Z's fourth star ends the alphabet, and messages go on" {
   expect learner.sees("You can read the whole alphabet") and learner.sees("★ ★ ★ ★")
   learner.copy_perfectly()
   expect learner.sees("Ready when you are") and learner.sees("★ ★ ★ ★")
+}
+
+test "every message has the weakest letter as well as the newest, even if that's weaker" {
+  var learner = Learner.new(12, each(1, 2))
+  learner.miss_until_weak([:h, :u])
+  expect learner.sample_messages().all(message => message.contains("h") and message.contains("u"))
+}
+
+test "once Z has its four stars, a message need only have the weakest letter, which may be Z" {
+  weak = each(Letter.e, Letter.z)
+  var learner = Learner.new(26)
+  learner.see_newest_letter()
+  for _ in 0..4 { learner.copy_perfectly() }
+  learner.miss_until_weak([weak])
+  messages = learner.sample_messages()
+  expect messages.all(message => message.contains(weak.name))
+  expect messages.all(message => message.contains("z")) == (weak is :z)
 }
 
 test "typing every letter over and over earns nothing" {
