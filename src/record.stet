@@ -3,29 +3,44 @@ part record_rules
 
 import ./morse { Letter }
 import ./review { Review }
+import ./slip
 
 const tries_counted = 10
 const wrong_when_weak = 3
+const copies_counted = 20
+const times_when_common = 2
+const mix_ups_listed = 3
 
 // One letter that was sent in a marked copy.
 pub type Try = right | wrong
 
+// Any mistake but a miss or an extra key.
+pub data MixUp { sent: List<Letter>, typed: List<Letter> }
+
 pub type Record {
   pub readonly copies: Size,
-  tries: [List<Try>; 26],  // Each letter's latest, oldest first.
+  tries: [List<Try>; 26],      // Each letter's latest, oldest first.
+  mix_ups: List<List<MixUp>>,  // Those in each of the latest copies, oldest first.
 }
   claim every latest in @tries { latest.size <= 10 }
+  claim @mix_ups.size == min(@copies, 20)
+  claim every made in @mix_ups {
+    every mix_up in made { mix_up.is_possible() }
+  }
 
 pub fn Record.new() -> Record {
   claim result.copies == 0 and every letter: Letter { result.tries_of(letter).is_empty() }
 
-  Record { copies: 0, tries: [List<Try>(); 26] }
+  Record { copies: 0, tries: [List<Try>(); 26], mix_ups: [] }
 }
 
 pub fn Record.add(edit self, marked: Review) {
   claim has_added(old self, marked, self)
 
   @copies += 1
+  @mix_ups.push(mix_ups_in(marked))
+  if @mix_ups.size > copies_counted { _ = @mix_ups.remove(0) }
+
   for letter in Letter.all {
     all = @tries[Int(letter)] + tries_in(marked, letter)
     @tries[Int(letter)] = all.last_items(tries_counted)
@@ -47,6 +62,25 @@ fn tries_in(marked: Review, letter: Letter) -> List<Try> {
   tries
 }
 
+fn mix_ups_in(marked: Review) -> List<MixUp> {
+  marked.marks
+    .filter(mark => mark.verdict is :misread | :run_together | :split)
+    .map(mark => MixUp { sent: marked.letters_for(mark), typed: marked.typed_for(mark) })
+}
+
+fn MixUp.is_possible(self) -> Bool {
+  match (@sent[..], @typed[..]) {
+    ([sent], [typed]) => sent != typed
+    ([first, second], [whole]) | ([whole], [first, second]) => slip.is_joined(first, second, whole)
+    else => false
+  }
+}
+
+// Such as "TE as N".
+pub fn MixUp.name(self) -> Text { "{spelled(@sent)} as {spelled(@typed)}" }
+
+fn spelled(letters: [Letter]) -> Text { letters.map(letter => letter.capital()).join("") }
+
 pub fn Record.tries_of(self, letter: Letter) -> [Try] { @tries[Int(letter)] }
 
 pub fn Record.times_wrong(self, letter: Letter) -> Size {
@@ -65,7 +99,21 @@ pub fn Record.weak_letters(self) -> List<Letter> {
     .sorted_by(letter => (-@times_wrong(letter), Int(letter)))
 }
 
+// The commonest mix-ups of the latest copies, with how often each came. Ties go alphabetically.
+pub fn Record.common_mix_ups(self) -> List<(MixUp, Int)> {
+  var counts = Map<MixUp, Int>()
+  for made in @mix_ups {
+    for mix_up in made { counts.increment(mix_up) }
+  }
+
+  counts.retain((_, times) => times >= times_when_common)
+  var common = counts.map((mix_up, times) => (mix_up, times))
+  common.sort_by(((mix_up, times)) => (-times, spelled(mix_up.sent), spelled(mix_up.typed)))
+  common.first_items(mix_ups_listed)
+}
+
 // Whether all that was sent is among this many of the first letters.
 pub fn Record.is_within(self, letters: Int) -> Bool {
   Letter.all.all(letter => Int(letter) < letters or @tries_of(letter).is_empty())
+    and @mix_ups.all(made => made.all(mix_up => mix_up.sent.all(letter => Int(letter) < letters)))
 }

@@ -41,3 +41,68 @@ test "each letter that's sent is one try, in its order, and an extra key is none
   expect record.tries_of(:a) == [:wrong, :right] and record.tries_of(:e) == [:right]
   expect record.tries_of(:t).is_empty() and record.tries_of(:q).is_empty()
 }
+
+fn Record.mix_up_counts(self) -> List<Text> {
+  @common_mix_ups().map(((mix_up, times)) => "{mix_up.name()} {times}")
+}
+
+test "a mix-up is listed once it has come twice, and the commonest comes first" {
+  expect record_of(copies.by_ann()[..1]).mix_up_counts() == ["S as I 2"]
+  expect record_of(copies.by_ann()[..3]).mix_up_counts() == ["S as I 3", "TE as N 2"]
+  expect record_of(copies.by_ann() + [copied("ten", ". n n")]).mix_up_counts()
+    == ["TE as N 4", "S as I 3"]
+}
+
+test "only three mix-ups are listed, and ties go by the alphabet and not by the teaching order" {
+  once = [copied("ten", ". n n"), copied("t", "e"), copied("t", "a"), copied("d", "s")]
+  expect record_of(once[..] + once[..]).mix_up_counts() == ["D as S 2", "T as A 2", "T as E 2"]
+}
+
+test "a miss or an extra key isn't a mix-up" {
+  expect record_of(List.filled(3, copied("hunt", ". u n tq"))).mix_up_counts() == []
+}
+
+test "only the last twenty copies' mix-ups count" {
+  var record =
+    record_of(List.filled(2, copied("an", "et n")) + List.filled(18, copied("an", "a n")))
+  expect record.mix_up_counts() == ["A as ET 2"]
+
+  record.add(copied("an", "a n"))
+  expect record.mix_up_counts() == [] and record.copies == 21
+}
+
+// What's typed for one letter of TASTE. These few come often enough to make ties.
+table Typed | keys: Str {
+  same      | "="
+  nothing   | "."
+  i         | "i"
+  n         | "n"
+  et        | "et"
+}
+
+test "the mix-ups are those that a count through every copy finds" (all: List<[Typed; 5]>) {
+  marked = all.first_items(30).map(typed => {
+    words = List.filled_by(5, at => typed[at].keys.replace("=", "taste"[at..at + 1]))
+    copied("taste", words.join(" "))
+  })
+
+  var names = List<Text>()
+  for review in marked.last_items(20) {
+    for mark in review.marks {
+      sent = review.sent_for(mark).map(one => one.letter.name).join("").upper_ascii()
+      typed = review.typed_for(mark).map(letter => letter.name).join("").upper_ascii()
+      if sent != "" and typed != "" and sent != typed { names.push("{sent} as {typed}") }
+    }
+  }
+
+  // A space sorts before any letter, so this is by what was sent and then by what was typed.
+  names.sort()
+  var expected = List<Text>()
+  for times in reverse 2..names.size + 1 {
+    for run in names.chunks_by(name => copy name) {
+      if run.size == times { expected.push("{run[0]} {times}") }
+    }
+  }
+
+  expect record_of(marked).mix_up_counts() == expected.first_items(3)
+}
