@@ -5,6 +5,7 @@ part app_rules
 import random { Rng }
 import ./compose
 import ./lamp { ShortFlash, Symbol, Timing, Transmission }
+import ./logbook { Logbook }
 import ./marking { Keypress }
 import ./morse { Letter }
 import ./playback { Playback }
@@ -30,7 +31,10 @@ pub type App {
   // The lamp only ever blinks letters that have been introduced.
   claim if @playback is some(playing) { is_introduced(playing.transmission, @progress) }
   claim if @stage is :reviewing(marked, _) { is_introduced(marked.transmission, @progress) }
-  claim @record.is_within(@progress.letters)
+
+  // The logbook never has values that would be refused as impossible.
+  claim @record.is_within(@progress.letters) and @progress.stars <= @record.copies
+  claim if @unseen is not none { @progress.letters > 3 and @progress.stars == 0 }
 
   // What's being copied is never empty, and is sent at the learner's own speed and pause.
   claim if @stage is :copying(_) {
@@ -71,13 +75,26 @@ pub type App {
     if old @unseen is some(letter) { @unseen == letter or has_blinked(self, letter) }
   }
 
-pub fn App.new(take progress: Progress, short_flash: ShortFlash, seed: u64) -> App {
-  // The last run may have ended between earning a letter and seeing it blinked.
-  claim (result.unseen is not none) == (result.progress.letters > 3)
-  claim result.progress == progress and result.playback is none
+pub fn App.new(book: Logbook, seed: u64) -> App {
+  // Coming back loses nothing, and skips no blink.
+  claim result.progress == book.progress and result.record == book.record
+  claim result.short_flash == book.short_flash and result.playback is none
+  claim (result.unseen is not none) == book.owes_blink
 
-  unseen = progress.last_earned()
-  App { progress, record: Record.new(), unseen, short_flash, rng: random.new(seed) }
+  App {
+    progress: book.progress,
+    record: book.record,
+    unseen: if book.owes_blink { book.progress.newest() } else { none },
+    short_flash: book.short_flash,
+    rng: random.new(seed),
+  }
+}
+
+pub fn App.logbook(self) -> Logbook {
+  claim result.progress == @progress and result.record == @record
+  claim result.short_flash == @short_flash and result.owes_blink == (@unseen is not none)
+
+  Logbook.new(@progress, @short_flash, @unseen is not none, @record)
 }
 
 fn App.play(edit self, message: [Symbol], now: Duration) {

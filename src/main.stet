@@ -8,6 +8,7 @@ import terminal
 import extra/term_ui as ui
 import ./app { App }
 import ./lamp
+import ./logbook { Logbook }
 import ./progress { Progress }
 import ./view
 
@@ -48,8 +49,7 @@ fn command_to_resume(state: Progress, flash: lamp.ShortFlash) -> Text {
 fn main() -> u8 {
   options = cli.read<Options>("flashlight") catch e { return cli.report(e) }
   var app = App.new(
-    Progress.new(options.letters, options.pause),
-    options.flash,
+    Logbook.blank(options.letters, options.pause, options.flash),
     Random.bytes(8).load_le64(0),
   )
   ending = run_on_screen(edit app) catch e {

@@ -1,4 +1,5 @@
 // The Morse alphabet, in the order that its letters are taught.
+import json { Json }
 
 pub table Flash | symbol: Str {
   short         | "•"
@@ -34,6 +35,8 @@ pub table Letter | code: Str {
   q              | "--.-"
   z              | "--.."
 }
+
+pub Letter is Json
 
 pub fn Letter.from_char(char: Char) -> Letter? { Letter.from_name("{char.lower_ascii()}") }
 

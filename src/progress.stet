@@ -1,6 +1,7 @@
 // How far the learner has come: which letters they know, and how long a pause they need.
 part progress_rules
 
+import json { Json }
 import random { Rng }
 import ./lamp { Pause }
 import ./morse { Letter }
@@ -22,17 +23,22 @@ pub type Change = steady | star | shorter_pause | longer_pause | new_letter(Lett
 pub type Progress {
   pub readonly letters: LetterCount,
   pub readonly pause: Pause,
-  pub readonly stars: Stars = 0,  // Earned since the newest letter was introduced.
-  shaky: List<Letter> = [],       // Fumbled in the last copy.
+  pub readonly stars: Stars,  // Earned since the newest letter was introduced.
+  shaky: List<Letter>,        // Fumbled in the last copy.
 }
   claim every letter in @shaky { Int(letter) < @letters }
   claim if @stars == stars_per_letter { @letters == all_letters }
 
+// The fields have no defaults, so that a logbook which lacks one is refused.
+pub Progress is Json
+
 pub fn Progress.new(letters: LetterCount, pause: Pause) -> Progress {
   claim result.letters == letters and result.pause == pause and result.stars == 0
 
-  Progress { letters, pause }
+  Progress { letters, pause, stars: 0, shaky: [] }
 }
+
+pub fn Progress.set_pause(edit self, pause: Pause) { @pause = pause }
 
 pub fn Progress.known(self) -> List<Letter> {
   claim every letter: Letter { result.has(letter) == (Int(letter) < @letters) }
@@ -41,11 +47,6 @@ pub fn Progress.known(self) -> List<Letter> {
 }
 
 pub fn Progress.newest(self) -> Letter { Letter.all[@letters - 1] }
-
-// Returns the newest letter, unless it's one of those that every learner starts with.
-pub fn Progress.last_earned(self) -> Letter? {
-  if @letters > first_letters { @newest() } else { none }
-}
 
 // Any other letter's last star brings a new letter, and the stars start again.
 pub fn Progress.has_learned_all(self) -> Bool { @stars == stars_per_letter }

@@ -1,6 +1,7 @@
 // What a learner has been getting wrong lately.
 part record_rules
 
+import json { Json }
 import ./morse { Letter }
 import ./review { Review }
 import ./slip
@@ -22,11 +23,13 @@ pub type Record {
   tries: [List<Try>; 26],      // Each letter's latest, oldest first.
   mix_ups: List<List<MixUp>>,  // Those in each of the latest copies, oldest first.
 }
-  claim every latest in @tries { latest.size <= 10 }
+  claim every latest in @tries { latest.size <= 10 and (latest.is_empty() or @copies > 0) }
   claim @mix_ups.size == min(@copies, 20)
   claim every made in @mix_ups {
     every mix_up in made { mix_up.is_possible() }
   }
+
+pub Record is Json
 
 pub fn Record.new() -> Record {
   claim result.copies == 0 and every letter: Letter { result.tries_of(letter).is_empty() }

@@ -1,5 +1,6 @@
 // A Session runs the view with no terminal.
 import extra/tui { Frame }
+import ./logbook { Logbook }
 
 type Learner { app: App, session: ui.Session, frame: Frame, now: Duration = 0s }
 
@@ -9,7 +10,7 @@ fn Learner.new(
   size: (Int, Int) = (80, 24),
   timing: lamp.Timing = lamp.Timing { short_flash: 250, pause: 12 },
 ) -> Learner {
-  app = App.new(Progress.new(letters, timing.pause), timing.short_flash, seed)
+  app = App.new(Logbook.blank(letters, timing.pause, timing.short_flash), seed)
   var learner = Learner { app, session: ui.Session.new(size), frame: Frame.new(size) }
   learner.render()
   learner
