@@ -1,0 +1,47 @@
+import system { FakeDisk }
+
+with Fs, Disk, FileInfo, FileControl = FakeDisk.new()
+
+fn named(text: Str) -> Name { Name.read(text) else panic("not a name") }
+
+fn shown(text: Str) -> Text? { Name.read(text)?.capitals }
+
+test shown {
+  "a"                     => "A"
+  "Mary-Jo2"              => "MARY-JO2"
+  "abcdefghijklmnopqrst"  => "ABCDEFGHIJKLMNOPQRST"
+  "abcdefghijklmnopqrstu" => none
+  ""                      => none
+  "7up"                   => none
+  "-ann"                  => none
+  "../ann"                => none
+  "ann.lock"              => none
+  "ann lee"               => none
+  "zoë"                   => none
+}
+
+test "a logbook is found under its scout's name in any case, and under no other" {
+  book = Logbook.blank(7, 6, 200)
+  expect read("camp/books", named("ann")) is none
+
+  save("camp/books", named("ann"), book)
+  expect read("camp/books", named("Ann")) == book and read("camp/books", named("anne")) is none
+}
+
+test "a logbook that's empty or can't be read isn't taken for a new scout's" {
+  Fs.files["books/ANN.logbook"] = []
+  expect read("books", named("ann")) fails :damaged(_)
+
+  Fs.denied = ["books/ANN.logbook"]
+  expect read("books", named("ann")) fails :unreadable(_)
+}
+
+test "a lock keeps out only the same scout, even after a save, until it's dropped" {
+  held = lock("books", named("ann"))
+  save("books", named("ann"), Logbook.blank(3, 12, 250))
+  expect lock("books", named("ANN")) fails :practicing
+  _ = lock("books", named("bo"))
+
+  _ = take held
+  _ = lock("books", named("ann"))
+}
