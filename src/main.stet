@@ -1,25 +1,34 @@
-// flashlight [--letters N] [--pause N] [--flash N]
+// flashlight [--scout NAME] [--logbooks DIR] [--letters N] [--pause N] [--flash N]
 //
 // Runs the trainer on the terminal until the learner quits.
 import cli
 import io
 import screen_io { ScreenIo }
+import settings
+import shlex
+import system
 import terminal
 import extra/term_ui as ui
 import ./app { App }
 import ./lamp
 import ./logbook { Logbook }
-import ./progress { Progress }
+import ./logbook_files { Name }
+import ./progress
+import ./scout { Scout }
 import ./view
 
 // Teaches you to read Morse code from a blinking lamp.
 data Options {
-  letters: progress.LetterCount = progress.first_letters,  // letters to start with
-  pause: lamp.Pause = lamp.longest_pause,                  // short flashes of dark between letters
-  flash: lamp.ShortFlash = default_flash,                  // milliseconds in a short flash
+  scout: Name?,                    // practice as this scout, and keep their logbook
+  logbooks: cli.File?,             // the folder of logbooks (default ~/.flashlight)
+  letters: progress.LetterCount?,  // letters to start with (default 3)
+  pause: lamp.Pause?,              // short flashes of dark between letters (12 at first)
+  flash: lamp.ShortFlash?,         // milliseconds in a short flash (250 at first)
 }
 
-Options is cli.Cli
+Options is cli.Cli { scout as "--scout NAME", logbooks as "--logbooks DIR" }
+
+type Practice { app: App, scout: Scout? }
 
 // At this length, the lamp flashes no more than twice a second.
 const default_flash = 250
@@ -28,10 +37,10 @@ const default_flash = 250
 const time_to_stop = 5s
 
 // Takes over the terminal, runs the view until it ends, and then puts the terminal back.
-fn run_on_screen(edit app: App) -> ui.Ending {
+fn run_on_screen(edit state: Practice) -> ui.Ending {
   (ending, received) = terminal.full_screen(time_to_stop, screen => with ScreenIo = screen.io() {
-    ui.run(edit app, (edit draft, edit provider) => with ui.View = edit provider {
-      view.show(edit draft)
+    ui.run(edit state, (edit draft, edit provider) => with ui.View = edit provider {
+      view.show(edit draft.app, edit draft.scout)
     })
   })
 
@@ -40,25 +49,84 @@ fn run_on_screen(edit app: App) -> ui.Ending {
   ending
 }
 
-// Nothing is saved, so this is how a learner gets back to where they were.
-fn command_to_resume(state: Progress, flash: lamp.ShortFlash) -> Text {
-  command = "flashlight --letters {state.letters} --pause {state.pause}"
-  if flash == default_flash { command } else { "{command} --flash {flash}" }
+fn refuse(code: u8, reason: Str) -> u8 {
+  io.report(code, "flashlight: {system.unquoted_line(reason)}")
 }
 
-fn main() -> u8 {
-  options = cli.read<Options>("flashlight") catch e { return cli.report(e) }
-  var app = App.new(
-    Logbook.blank(options.letters, options.pause, options.flash),
-    Random.bytes(8).load_le64(0),
+fn Options.folder(self) -> Path {
+  if @logbooks is some(given) { return given.path() }
+  settings.path("HOME/.flashlight") else fail settings.invalid("HOME", "it isn't set")
+}
+
+fn Options.blank_logbook(self) -> Logbook {
+  Logbook.blank(
+    @letters else progress.first_letters,
+    @pause else lamp.longest_pause,
+    @flash else default_flash,
   )
-  ending = run_on_screen(edit app) catch e {
+}
+
+fn command_to_resume(options: Options, state: Practice) -> Text {
+  var command = "flashlight"
+  if state.scout is some(named) {
+    command.add(" --scout {named.name}")
+    if options.logbooks is some(folder) {
+      // As a word of its own, a folder that begins with a dash would be taken for an option.
+      separator = if folder.text().starts_with("-") { "=" } else { " " }
+      command.add(" --logbooks{separator}{shlex.quote(folder.text())}")
+    }
+
+    if named.has_logbook { return command }
+  }
+
+  book = state.app.logbook()
+  command.add(" --letters {book.progress.letters} --pause {book.progress.pause}")
+  if book.short_flash == default_flash { command } else { "{command} --flash {book.short_flash}" }
+}
+
+fn practice(options: Options, book: Logbook, take scout: Scout?) -> u8 {
+  var state = Practice { app: App.new(book, Random.bytes(8).load_le64(0)), scout }
+  ending = run_on_screen(edit state) catch e {
+    _ = state.finish()
     return io.report(1, "flashlight: can't use the terminal: {e}")
   }
 
-  Console.print("To carry on next time: {command_to_resume(app.progress, options.flash)}")
+  is_saved = state.finish()
+  Console.print("To carry on next time: {command_to_resume(options, state)}")
+  if not is_saved { return 1 }
+
   match ending {
     :quit => 0
     :interrupted => 130  // as a shell reports Ctrl-C
+  }
+}
+
+// Saves whatever hasn't been. If that fails, it says so and returns false.
+fn Practice.finish(edit self) -> Bool {
+  edit named = @scout else return true
+  named.finish(@app.logbook())
+  reason = named.failure else return true
+  io.print_error("flashlight: {named.name}'s logbook wasn't saved: {reason}")
+  false
+}
+
+fn practice_as(name: Name, options: Options) -> u8 {
+  folder = options.folder() catch e { return refuse(1, "{e}") }
+  _lock = logbook_files.lock(folder, name) catch e { return refuse(1, e.message(name)) }
+  saved = logbook_files.read(folder, name) catch e { return refuse(1, e.message(name)) }
+  if saved is not none and options.letters is not none {
+    return refuse(2, "--letters is only for a new scout, and {name} has a logbook")
+  }
+
+  var book = saved else options.blank_logbook()
+  book.set_timing(options.pause, options.flash)
+  practice(options, book, Scout.new(folder, name, book, saved is not none))
+}
+
+pub fn main() -> u8 {
+  options = cli.read<Options>("flashlight") catch e { return cli.report(e) }
+  match options.scout {
+    some(name) => practice_as(name, options)
+    none => practice(options, options.blank_logbook(), none)
   }
 }

@@ -10,12 +10,13 @@ import ./progress { Change, Progress }
 import ./report
 import ./review { Review }
 import ./scene
+import ./scout { Scout }
 
 const accent = Style { color: :yellow, bold: true }
 const chart_cell_width = 11
 
 // This runs again after every key or timer, so the state only changes inside a handler.
-pub fn show(edit app: App) {
+pub fn show(edit app: App, edit scout: Scout?) {
   // On every screen, the lamp is drawn lit just when the schedule has a flash.
   claim before scene.draw(_, is_lit) { is_lit == is_flash_due(old app.playback) }
 
@@ -24,7 +25,7 @@ pub fn show(edit app: App) {
     match app.stage {
       :studying => study_screen(edit app)
       :held_up => held_up_screen(edit app)
-      :copying(keys) => copy_screen(edit app, keys)
+      :copying(keys) => copy_screen(edit app, edit scout, keys)
       :reviewing(_, _) if app.playback is some(playing) => replay_screen(edit app, playing)
       :reviewing(marked, change) => review_screen(edit app, marked, change)
     }
@@ -34,6 +35,12 @@ pub fn show(edit app: App) {
 
   on_suspend(() => app.hold_up())
   if app.playback is some(playing) and is_lamp_due(playing) { app.tick(ui.elapsed()) }
+
+  // A new letter's blink has ended. The timer lets the lamp be drawn dark first, or a slow disk
+  // would lengthen its last flash.
+  if edit scout is some(named) and named.is_behind(app.logbook()) and ui.after("save", 1ms) {
+    named.save(app.logbook())
+  }
 }
 
 spec fn is_flash_due(playback: Playback?) -> Bool {
@@ -85,7 +92,7 @@ fn held_up_screen(edit app: App) {
   if ui.is_pressed(:escape, help: "chart") { app.study() }
 }
 
-fn copy_screen(edit app: App, keys: [Keypress]) {
+fn copy_screen(edit app: App, edit scout: Scout?, keys: [Keypress]) {
   night_scene(app.playback)
   ui.label(" ")
   ui.with_size(height: :fixed(1), (columns, _) => {
@@ -108,7 +115,13 @@ fn copy_screen(edit app: App, keys: [Keypress]) {
   )
 
   on_letter(letter => app.type_letter(letter, ui.elapsed()))
-  if not app.is_sending() and ui.is_pressed(:enter, help: "check my copy") { app.check_copy() }
+  if not app.is_sending() and ui.is_pressed(:enter, help: "check my copy") {
+    app.check_copy()
+
+    // This comes before the report is drawn, so a copy is safe by the time that its marks are seen.
+    if edit scout is some(named) { named.save(app.logbook()) }
+  }
+
   if is_backspace_pressed() { app.erase_letter() }
   if ui.is_pressed(:escape, help: "stop") { app.study() }
 }

@@ -1,8 +1,17 @@
 // A Session runs the view with no terminal.
+import system { FakeDisk }
 import extra/tui { Frame }
 import ./logbook { Logbook }
 
-type Learner { app: App, session: ui.Session, frame: Frame, now: Duration = 0s }
+with Fs, Disk, FileInfo, FileControl = FakeDisk.new()
+
+type Learner {
+  app: App,
+  scout: Scout? = none,
+  session: ui.Session,
+  frame: Frame,
+  now: Duration = 0s,
+}
 
 fn Learner.new(
   letters: progress.LetterCount = 3,
@@ -18,10 +27,11 @@ fn Learner.new(
 
 fn Learner.render(edit self) {
   edit app = @app
+  edit scout = @scout
   edit now = @now
   @frame = @session.render((edit provider) => with ui.View = edit provider {
     now = ui.elapsed()
-    show(edit app)
+    show(edit app, edit scout)
   })
 }
 

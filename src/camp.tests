@@ -1,0 +1,194 @@
+// These tests run the real main on a simulated machine, which has a disk and any number of
+// terminals.
+import extra/tui
+import server/scenarios { CommandResult, HostProcess, read_file, run_command, wait, write_file }
+import ./main
+import ./morse { Letter }
+
+with scenarios
+
+fn at_camp(scene: fn()) {
+  run_as_written()
+  scenarios.run(main.main, autostart: false, settings: ["HOME=/camp"], scene)
+}
+
+// A run of the program, and what's on its screen.
+type Tent { process: HostProcess, pane: tui.Pane, bytes_drawn: Size = 0 }
+
+fn Tent.new(arguments: Str) -> Tent {
+  process = scenarios.start_command(arguments, has_terminal: true)
+  wait(200ms)
+  Tent { process, pane: tui.Pane.new(80, 24, 0) }
+}
+
+fn Tent.sees(edit self, text: Str) -> Bool {
+  output = @process.terminal_output()
+  _ = @pane.push(output.bytes[@bytes_drawn..])
+  @bytes_drawn = output.size
+  @pane.frame(0).text().contains(text)
+}
+
+fn Tent.press(self, keys: Str) {
+  @process.type_text(keys)
+  wait(100ms)
+}
+
+// Asks for a message, and reads it from the lamp. Its short flashes have to last 200 to 250 ms.
+fn Tent.read_message(edit self) -> Text {
+  @press("\r")
+  var seen = ""
+  while not @sees("check my copy") {
+    expect @sees("type each letter")
+    seen.add(if @sees("████") { "#" } else { " " })
+    wait(100ms)
+  }
+
+  groups = seen.split_text("     ").filter(group => not group.is_blank())
+  codes =
+    groups.map(group => group.words().map(lit => if lit.size < 5 { "." } else { "-" }).join(""))
+  codes
+    .map(
+      code => Letter.all.first_where(letter => letter.code == code)?.name else panic("not a letter")
+    )
+    .join("")
+}
+
+fn Tent.copy_perfectly(edit self) { @press("{@read_message()}\r") }
+
+fn Tent.watch_new_letter(edit self, letter: Letter) {
+  @press("\r")
+  expect @sees("This is your new letter, {letter.capital()}")
+  wait(5s)
+  expect @sees("send me a message")
+}
+
+// Presses Esc until it ends with this code, and returns the command that it gives to carry on with.
+fn Tent.quit(self, code: Int = 0) -> Text {
+  @press("\x1b")
+  if @process.exit_code() is none { @press("\x1b") }
+  expect @process.wait_for_exit(1s) == code
+  (_, command) = @process.stdout().cut_text("To carry on next time: ")
+  (command else panic("there's no carry-on line")).trim()
+}
+
+test "a scout comes back to their stars after a kill, and to a blink only while it's owed" {
+  at_camp(() => {
+    var bo = Tent.new("--scout Bo")
+    for _ in 0..3 { bo.copy_perfectly() }
+    bo.process.signal(:kill)
+
+    bo = Tent.new("--scout BO")
+    expect bo.sees("3 letters   pause 11   ★ ★ ★ ☆")
+    bo.copy_perfectly()
+    expect bo.sees("a new letter: N") and bo.quit() == "flashlight --scout BO"
+
+    bo = Tent.new("--scout bo")
+    bo.watch_new_letter(:n)
+    _ = bo.quit()
+
+    bo = Tent.new("--scout bo")
+    expect bo.read_message().contains("n")
+  })
+}
+
+test "a returning scout's --pause and --flash are saved with their next copy, and --letters is refused" {
+  at_camp(() => {
+    var ann = Tent.new("--scout ann --letters 7 --pause 7")
+    ann.watch_new_letter(:s)
+    ann.process.signal(:kill)
+    saved = read_file("/camp/.flashlight/ANN.logbook")
+
+    for arguments in ["--scout ann --letters 9", "--scout ../ann", "--scout 7up"] {
+      expect run_command(arguments) is CommandResult { exit_code: 2, stdout: "", .. }
+    }
+
+    expect Tent.new("--scout ann --pause 9 --flash 200").quit() == "flashlight --scout ANN"
+    expect read_file("/camp/.flashlight/ANN.logbook") == saved
+
+    ann = Tent.new("--scout ann --pause 9 --flash 200")
+    ann.copy_perfectly()
+    _ = ann.quit()
+
+    ann = Tent.new("--scout ann")
+    expect ann.sees("7 letters   pause 9   ★ ☆ ☆ ☆")
+    ann.process.type_text("t")
+    wait(1550ms)
+    expect ann.sees("████")
+    wait(100ms)
+    expect not ann.sees("████")
+  })
+}
+
+test "until a scout is saved, the carry-on line has all of their options" {
+  at_camp(() => {
+    for folder in [" books", " 'our books'", "=-books"] {
+      arguments = "--scout ANNE --logbooks{folder} --letters 5 --pause 6 --flash 200"
+      for _ in 0..2 {
+        expect Tent.new(arguments).quit() == "flashlight {arguments}"
+      }
+    }
+  })
+}
+
+test "different scouts practice at once, but one who's already practicing is refused" {
+  at_camp(() => {
+    var ann = Tent.new("--scout ann"), bo = Tent.new("--scout bo")
+    refusal = CommandResult { exit_code: 1, stderr: "flashlight: ANN is already practicing\n" }
+    expect run_command("--scout ANN") == refusal
+
+    (for_ann, for_bo) = (ann.read_message(), bo.read_message())
+    ann.process.type_text("{for_ann}\r")
+    bo.press("{for_bo}\r")
+    bo.copy_perfectly()
+    expect run_command("--scout ANN") == refusal
+
+    ann.process.signal(:kill)
+    bo.process.signal(:kill)
+    (ann, bo) = (Tent.new("--scout ann"), Tent.new("--scout bo"))
+    expect ann.sees("★ ☆ ☆ ☆") and bo.sees("★ ★ ☆ ☆")
+  })
+}
+
+test "a logbook that's cut short is refused, and left as it is" {
+  at_camp(() => {
+    for name in ["ann", "bo"] {
+      var tent = Tent.new("--scout {name} --logbooks books --letters 4")
+      tent.watch_new_letter(:n)
+      _ = tent.quit()
+    }
+
+    whole = read_file("books/ANN.logbook") else panic("Ann wasn't saved")
+    for cut in [whole[..whole.size / 2], ""] {
+      write_file("books/ANN.logbook", cut)
+      refused = run_command("--scout ann --logbooks books")
+      expect refused.exit_code == 1 and refused.stderr.contains("ANN's logbook is damaged")
+      expect read_file("books/ANN.logbook") == cut
+    }
+  })
+}
+
+test "a slow save doesn't lengthen the last flash of a new letter" {
+  at_camp(() => {
+    var bo = Tent.new("--scout bo --letters 4")
+    scenarios.set_disk_fault(:slow(1s))
+    bo.process.type_text("\r")
+    wait(2200ms)
+    expect bo.sees("████")
+    wait(100ms)
+    expect not bo.sees("████")
+
+    // Nor does it lose the next key, or hold up the message that it asks for.
+    bo.press("\r")
+    expect scenarios.becomes_true(2m, () => bo.sees("check my copy"))
+  })
+}
+
+test "practice without --scout touches no files" {
+  at_camp(() => {
+    before = scenarios.main_host().edit_disk(disk => disk.changes_tried)
+    var tent = Tent.new("--logbooks books")
+    tent.copy_perfectly()
+    expect tent.quit() == "flashlight --letters 3 --pause 12"
+    expect scenarios.main_host().edit_disk(disk => disk.changes_tried) == before
+  })
+}
