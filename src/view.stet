@@ -13,6 +13,7 @@ import ./scene
 import ./scout { Scout }
 
 const accent = Style { color: :yellow, bold: true }
+const warning = Style { color: :red, bold: true }
 const chart_cell_width = 11
 
 // This runs again after every key or timer, so the state only changes inside a handler.
@@ -23,7 +24,7 @@ pub fn show(edit app: App, edit scout: Scout?) {
   ui.column(height: :fill, padding: (1, 0), () => {
     header(app.progress)
     match app.stage {
-      :studying => study_screen(edit app)
+      :studying => study_screen(edit app, scout)
       :held_up => held_up_screen(edit app)
       :copying(keys) => copy_screen(edit app, edit scout, keys)
       :reviewing(_, _) if app.playback is some(playing) => replay_screen(edit app, playing)
@@ -72,9 +73,11 @@ fn study_hint(app: App) -> Text {
   }
 }
 
-fn study_screen(edit app: App) {
-  lamp_with_caption(app.playback)
-  ui.scroll("chart", () => chart(app.progress.known()))
+fn study_screen(edit app: App, scout: Scout?) {
+  weak = app.record.weak_letters()
+  night_scene(app.playback, () => chart_title(scout, weak))
+  caption(app.playback)
+  ui.scroll("chart", () => chart(app.progress.known(), weak))
   ui.text(study_hint(app), align: :center)
 
   on_letter(letter => app.demonstrate(letter, ui.elapsed()))
@@ -84,7 +87,7 @@ fn study_screen(edit app: App) {
 }
 
 fn held_up_screen(edit app: App) {
-  night_scene(app.playback)
+  night_scene(app.playback, () => {})
   ui.spacer()
   ui.text("The lamp was held up, so that message doesn't count.", align: :center)
 
@@ -93,7 +96,7 @@ fn held_up_screen(edit app: App) {
 }
 
 fn copy_screen(edit app: App, edit scout: Scout?, keys: [Keypress]) {
-  night_scene(app.playback)
+  night_scene(app.playback, () => {})
   ui.label(" ")
   ui.with_size(height: :fixed(1), (columns, _) => {
     latest = keys.last_items(max(columns - 1, 0) / 2)
@@ -141,7 +144,8 @@ fn review_screen(edit app: App, marked: Review, change: Change) {
 }
 
 fn replay_screen(edit app: App, playing: Playback) {
-  lamp_with_caption(playing)
+  night_scene(playing, () => {})
+  caption(playing)
   spelled = playing.letters_begun()
     .map(sent => (if sent.starts_word { " " } else { "" }) + sent.letter.capital())
   ui.label(spelled.join("").trim(), align: :center)
@@ -189,15 +193,18 @@ fn on_suspend(handle: fn()) {
   })
 }
 
-// The scene has a fixed share of the screen, so that text can't crowd the lamp out.
-fn night_scene(playback: Playback?) {
+// The scene has a fixed share of the screen, so that text can't crowd the lamp out. The few rows
+// of `heading` come out of that share, since a small terminal has no others to spare.
+fn night_scene(playback: Playback?, heading: fn()) {
   is_lit = playback is some(playing) and playing.is_lit()
-  ui.canvas(height: :percent(60), (edit frame) => scene.draw(edit frame, is_lit))
+  ui.column(height: :percent(60), () => {
+    heading()
+    ui.canvas(height: :fill, (edit frame) => scene.draw(edit frame, is_lit))
+  })
 }
 
 // Spells out each letter below the lamp, as it's blinked.
-fn lamp_with_caption(playback: Playback?) {
-  night_scene(playback)
+fn caption(playback: Playback?) {
   begun = if playback is some(playing) { playing.letters_begun() } else { [] }
   ui.label(
     if begun.last() is some(sent) {
@@ -210,17 +217,34 @@ fn lamp_with_caption(playback: Playback?) {
   )
 }
 
-fn chart(letters: [Letter]) {
+// The weak letters are listed here too, since a small terminal shows one row of the chart at a
+// time.
+fn chart_title(scout: Scout?, weak: [Letter]) {
+  var runs = List<Run>()
+  if scout is some(named) { runs.push(Run { text: "{named.name}  ", style: accent }) }
+  if not weak.is_empty() {
+    runs.push(Run { text: "weak (!): " + weak.map(letter => letter.capital()).join(" ") })
+  }
+
+  if not runs.is_empty() { ui.styled_text(runs) }
+}
+
+fn chart(letters: [Letter], weak: [Letter]) {
   ui.with_size(height: :fit, (columns, _) => {
     for row in letters.chunks(max(columns / chart_cell_width, 1)) {
-      ui.styled_text(row.flat_map(letter => chart_cell(letter)), wraps: false, align: :center)
+      ui.styled_text(
+        row.flat_map(letter => chart_cell(letter, weak.has(letter))),
+        wraps: false,
+        align: :center,
+      )
     }
   })
 }
 
-fn chart_cell(letter: Letter) -> List<Run> {
+fn chart_cell(letter: Letter, is_weak: Bool) -> List<Run> {
+  title = letter.capital() + if is_weak { "! " } else { " " }
   [
-    Run { text: "{letter.capital()} ", style: Style { bold: true } },
-    Run { text: letter.pattern().pad_end(chart_cell_width - 2) },
+    Run { text: title, style: if is_weak { warning } else { Style { bold: true } } },
+    Run { text: letter.pattern().pad_end(chart_cell_width - title.size) },
   ]
 }

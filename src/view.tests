@@ -1,7 +1,10 @@
 // A Session runs the view with no terminal.
 import system { FakeDisk }
 import extra/tui { Frame }
+import ./copies
 import ./logbook { Logbook }
+import ./logbook_files { Name }
+import ./record { Record }
 
 with Fs, Disk, FileInfo, FileControl = FakeDisk.new()
 
@@ -21,6 +24,31 @@ fn Learner.new(
 ) -> Learner {
   app = App.new(Logbook.blank(letters, timing.pause, timing.short_flash), seed)
   var learner = Learner { app, session: ui.Session.new(size), frame: Frame.new(size) }
+  learner.render()
+  learner
+}
+
+// A scout who comes back after making these copies.
+fn Learner.returning(
+  name: Str,
+  letters: progress.LetterCount,
+  made: [Review],
+  size: (Int, Int),
+) -> Learner {
+  var state = Progress.new(letters, 6), kept = Record.new()
+  for marked in made {
+    _ = state.record(marked.score())
+    kept.add(marked)
+  }
+
+  book = Logbook.new(state, 250, false, kept)
+  var learner = Learner {
+    app: App.new(book, 1),
+    scout: Scout.new("books", Name.read(name) else panic("not a name"), book, true),
+    session: ui.Session.new(size),
+    frame: Frame.new(size),
+  }
+
   learner.render()
   learner
 }
@@ -175,6 +203,30 @@ test "every letter that can be sent can be read on the chart" (
 
   for letter in Letter.all[..letters] {
     expect seen.contains("{letter.capital()} {letter.pattern()}")
+  }
+}
+
+test "the chart names the scout and marks their weak letters, which steer their messages" {
+  var ann = Learner.returning("ann", 7, copies.by_ann(), each((80, 24), (40, 14)))
+  expect ann.sees("ANN  weak (!): E T S") and ann.sees("E! •       T! –       A • –")
+
+  ann.press("\x1b[B\x1b[B")
+  expect ann.sees("S! • • •")
+  expect ann.sample_messages().all(message => message.contains("s") and message.contains("e"))
+  expect Fs.files.is_empty()  // They were all stopped.
+}
+
+test "the longest name and every weak letter leave room for the lamp and the chart at 40 by 14" {
+  missed = List.filled(3, copies.copied("abcdefghijklmnopqrstuvwxyz", ""))
+  var learner = Learner.returning("wilhelmina-elizabeth", 26, missed, (40, 14))
+  learner.press("t")
+  learner.wait(1100ms)
+  expect learner.sees("WILHELMINA-ELIZABETH") and learner.sees("Q Z")
+  expect learner.sees("▄████████▄") and learner.sees("▀████████▀")
+
+  for row in Letter.all.chunks(3) {
+    expect row.all(letter => learner.sees("{letter.capital()}! {letter.pattern()}"))
+    learner.press("\x1b[B")
   }
 }
 
