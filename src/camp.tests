@@ -192,3 +192,33 @@ test "practice without --scout touches no files" {
     expect scenarios.main_host().edit_disk(disk => disk.changes_tried) == before
   })
 }
+
+test "quitting tries a failed save again, and exits 1 if that fails too" {
+  (key, is_mended, code) =
+    each(("\x1b", true, 0), ("\x1b", false, 1), ("\x03", true, 130), ("\x03", false, 1))
+  at_camp(() => {
+    var bo = Tent.new("--scout bo --letters 4")
+    scenarios.set_disk_fault(:full)
+    bo.watch_new_letter(:n)
+    expect bo.sees("Your logbook wasn't saved")
+
+    if is_mended { scenarios.set_disk_fault(:ok) }
+    bo.press(key)
+    expect bo.process.wait_for_exit(1s) == code
+    expect bo.sees("BO's logbook wasn't saved") == not is_mended
+    expect bo.sees("--scout BO --letters 4") == not is_mended
+    expect (read_file("/camp/.flashlight/BO.logbook") is not none) == is_mended
+  })
+}
+
+test "a signal that stops the run tries a failed save again" {
+  at_camp(() => {
+    var bo = Tent.new("--scout bo --letters 4")
+    scenarios.set_disk_fault(:full)
+    bo.watch_new_letter(:n)
+    scenarios.set_disk_fault(:ok)
+    bo.process.signal(:term)
+    expect bo.process.wait_for_exit(1s) == 143
+    expect read_file("/camp/.flashlight/BO.logbook") is not none
+  })
+}

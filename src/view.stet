@@ -25,10 +25,10 @@ pub fn show(edit app: App, edit scout: Scout?) {
     header(app.progress)
     match app.stage {
       :studying => study_screen(edit app, scout)
-      :held_up => held_up_screen(edit app)
+      :held_up => held_up_screen(edit app, scout)
       :copying(keys) => copy_screen(edit app, edit scout, keys)
-      :reviewing(_, _) if app.playback is some(playing) => replay_screen(edit app, playing)
-      :reviewing(marked, change) => review_screen(edit app, marked, change)
+      :reviewing(_, _) if app.playback is some(playing) => replay_screen(edit app, scout, playing)
+      :reviewing(marked, change) => review_screen(edit app, scout, marked, change)
     }
 
     ui.key_help()
@@ -63,6 +63,12 @@ fn header(state: Progress) {
   })
 }
 
+fn save_notice(scout: Scout?) {
+  if scout?.failure is some(reason) {
+    ui.label("Your logbook wasn't saved: {reason}", style: warning)
+  }
+}
+
 fn study_hint(app: App) -> Text {
   match app.unseen {
     none => "Press one of these letters to see it blinked, or Enter to copy a message."
@@ -75,7 +81,11 @@ fn study_hint(app: App) -> Text {
 
 fn study_screen(edit app: App, scout: Scout?) {
   weak = app.record.weak_letters()
-  night_scene(app.playback, () => chart_title(scout, weak))
+  night_scene(app.playback, () => {
+    save_notice(scout)
+    chart_title(scout, weak)
+  })
+
   caption(app.playback)
   ui.scroll("chart", () => chart(app.progress.known(), weak))
   ui.text(study_hint(app), align: :center)
@@ -86,8 +96,8 @@ fn study_screen(edit app: App, scout: Scout?) {
   if ui.is_pressed(:escape, help: "quit") { ui.quit() }
 }
 
-fn held_up_screen(edit app: App) {
-  night_scene(app.playback, () => {})
+fn held_up_screen(edit app: App, scout: Scout?) {
+  night_scene(app.playback, () => save_notice(scout))
   ui.spacer()
   ui.text("The lamp was held up, so that message doesn't count.", align: :center)
 
@@ -96,7 +106,7 @@ fn held_up_screen(edit app: App) {
 }
 
 fn copy_screen(edit app: App, edit scout: Scout?, keys: [Keypress]) {
-  night_scene(app.playback, () => {})
+  night_scene(app.playback, () => save_notice(scout))
   ui.label(" ")
   ui.with_size(height: :fixed(1), (columns, _) => {
     latest = keys.last_items(max(columns - 1, 0) / 2)
@@ -129,7 +139,8 @@ fn copy_screen(edit app: App, edit scout: Scout?, keys: [Keypress]) {
   if ui.is_pressed(:escape, help: "stop") { app.study() }
 }
 
-fn review_screen(edit app: App, marked: Review, change: Change) {
+fn review_screen(edit app: App, scout: Scout?, marked: Review, change: Change) {
+  save_notice(scout)
   ui.label(" ")
   ui.scroll(
     "report",
@@ -143,8 +154,8 @@ fn review_screen(edit app: App, marked: Review, change: Change) {
   if ui.is_pressed(:escape, help: "chart") { app.study() }
 }
 
-fn replay_screen(edit app: App, playing: Playback) {
-  night_scene(playing, () => {})
+fn replay_screen(edit app: App, scout: Scout?, playing: Playback) {
+  night_scene(playing, () => save_notice(scout))
   caption(playing)
   spelled = playing.letters_begun()
     .map(sent => (if sent.starts_word { " " } else { "" }) + sent.letter.capital())

@@ -219,15 +219,40 @@ test "the chart names the scout and marks their weak letters, which steer their 
 test "the longest name and every weak letter leave room for the lamp and the chart at 40 by 14" {
   missed = List.filled(3, copies.copied("abcdefghijklmnopqrstuvwxyz", ""))
   var learner = Learner.returning("wilhelmina-elizabeth", 26, missed, (40, 14))
+  Fs.free_bytes = 0
+  learner.copy_missing(Letter.all)
+  learner.press("\x1b")
   learner.press("t")
   learner.wait(1100ms)
-  expect learner.sees("WILHELMINA-ELIZABETH") and learner.sees("Q Z")
+  expect learner.sees("wasn't saved") and learner.sees("WILHELMINA-ELIZABETH")
+  title = learner.frame.text().lines()[2..5].join(" ")
+  expect Letter.all.all(letter => title.words().has(letter.capital()))
   expect learner.sees("▄████████▄") and learner.sees("▀████████▀")
 
   for row in Letter.all.chunks(3) {
     expect row.all(letter => learner.sees("{letter.capital()}! {letter.pattern()}"))
     learner.press("\x1b[B")
   }
+}
+
+test "every screen says that a save failed, until one succeeds" {
+  var bo = Learner.returning("bo", 3, [], each((80, 24), (40, 14)))
+  Fs.free_bytes = 0
+  bo.copy_perfectly()
+  Fs.free_bytes = 1_000_000
+
+  // These go through the replay, the marks, the chart and the next message.
+  for key in [" ", "\r", "\x1b", "\r"] {
+    bo.press(key)
+    expect bo.sees("Your logbook wasn't saved")
+  }
+
+  bo.suspend()
+  expect bo.sees("held up") and bo.sees("Your logbook wasn't saved")
+
+  bo.copy_perfectly()
+  name = bo.scout?.name else panic("there's no scout")
+  expect not bo.sees("saved") and logbook_files.read("books", name)?.record.copies == 2
 }
 
 test "a letter's key blinks it, even on a small terminal" {
