@@ -1,7 +1,9 @@
 // These tests run the real main on a simulated machine, which has a disk and any number of
 // terminals.
+import json
 import extra/tui
 import server/scenarios { CommandResult, HostProcess, read_file, run_command, wait, write_file }
+import ./copies
 import ./main
 import ./morse { Letter }
 
@@ -71,6 +73,12 @@ fn Tent.quit(self, code: Int = 0) -> Text {
   (command else panic("there's no carry-on line")).trim()
 }
 
+fn report(arguments: Str = "") -> Text {
+  printed = run_command("--report {arguments}")
+  expect printed.exit_code == 0 and printed.stderr == ""
+  printed.stdout
+}
+
 test "a scout comes back to their stars after a kill, and to a blink only while it's owed" {
   at_camp(() => {
     var bo = Tent.new("--scout Bo")
@@ -88,15 +96,14 @@ test "a scout comes back to their stars after a kill, and to a blink only while 
 
     bo = Tent.new("--scout bo")
     expect bo.read_message().contains("n")
+    expect report() == "BO: letters 4, pause 11, stars 0, copies 4\n"
   })
 }
 
 test "a returning scout's --pause and --flash are saved with their next copy, and --letters is refused" {
   at_camp(() => {
-    var ann = Tent.new("--scout ann --letters 7 --pause 7")
-    ann.watch_new_letter(:s)
-    ann.process.signal(:kill)
-    saved = read_file("/camp/.flashlight/ANN.logbook")
+    saved = json.encode(copies.logbook_after(7, copies.by_ann()))
+    write_file("/camp/.flashlight/ANN.logbook", saved)
 
     for arguments in ["--scout ann --letters 9", "--scout ../ann", "--scout 7up"] {
       expect run_command(arguments) is CommandResult { exit_code: 2, stdout: "", .. }
@@ -105,9 +112,13 @@ test "a returning scout's --pause and --flash are saved with their next copy, an
     expect Tent.new("--scout ann --pause 9 --flash 200").quit() == "flashlight --scout ANN"
     expect read_file("/camp/.flashlight/ANN.logbook") == saved
 
-    ann = Tent.new("--scout ann --pause 9 --flash 200")
+    var ann = Tent.new("--scout ann --pause 9 --flash 200")
+    expect ann.sees("ANN  weak (!): E T S")
     ann.copy_perfectly()
     _ = ann.quit()
+    lines = report("--scout Ann")
+    expect lines.starts_with("ANN: letters 7, pause 9, stars 1, copies 5\n")
+    expect lines.ends_with("  mix-ups: S as I 3, TE as N 3\n")
 
     ann = Tent.new("--scout ann")
     expect ann.sees("7 letters   pause 9   ★ ☆ ☆ ☆")
@@ -127,6 +138,10 @@ test "until a scout is saved, the carry-on line has all of their options" {
         expect Tent.new(arguments).quit() == "flashlight {arguments}"
       }
     }
+
+    expect report("--logbooks books") == "No scouts yet.\n"
+    expect run_command("--report --logbooks books --scout anne")
+      == CommandResult { exit_code: 1, stderr: "flashlight: there's no scout called ANNE\n" }
   })
 }
 
@@ -141,6 +156,10 @@ test "different scouts practice at once, but one who's already practicing is ref
     bo.press("{for_bo}\r")
     bo.copy_perfectly()
     expect run_command("--scout ANN") == refusal
+    expect report().lines() == [
+      "ANN: letters 3, pause 12, stars 1, copies 1",
+      "BO: letters 3, pause 11, stars 2, copies 2",
+    ]
 
     ann.process.signal(:kill)
     bo.process.signal(:kill)
@@ -162,6 +181,8 @@ test "a logbook that's cut short is refused, and left as it is" {
       write_file("books/ANN.logbook", cut)
       refused = run_command("--scout ann --logbooks books")
       expect refused.exit_code == 1 and refused.stderr.contains("ANN's logbook is damaged")
+      expect run_command("--report --logbooks books")
+        == CommandResult { ..refused, stdout: "BO: letters 4, pause 12, stars 0, copies 0\n" }
       expect read_file("books/ANN.logbook") == cut
     }
   })
@@ -183,12 +204,13 @@ test "a slow save doesn't lengthen the last flash of a new letter" {
   })
 }
 
-test "practice without --scout touches no files" {
+test "practice without --scout changes no files, and nor does a report on a missing folder" {
   at_camp(() => {
     before = scenarios.main_host().edit_disk(disk => disk.changes_tried)
     var tent = Tent.new("--logbooks books")
     tent.copy_perfectly()
     expect tent.quit() == "flashlight --letters 3 --pause 12"
+    expect report("--logbooks books") == "No scouts yet.\n"
     expect scenarios.main_host().edit_disk(disk => disk.changes_tried) == before
   })
 }
@@ -221,4 +243,20 @@ test "a signal that stops the run tries a failed save again" {
     expect bo.process.wait_for_exit(1s) == 143
     expect read_file("/camp/.flashlight/BO.logbook") is not none
   })
+}
+
+test "the report goes in order of name, and ignores other files" {
+  at_camp(() => {
+    for file in ["BO.logbook", "ANN-B.logbook", "ANN.logbook", "CY.logbook.bak", "7UP.logbook"] {
+      write_file("books/{file}", json.encode(copies.logbook_after(3, [])))
+    }
+
+    printed = report("--logbooks books")
+    expect printed.lines().map(line => line.cut(':').0) == ["ANN", "ANN-B", "BO"]
+  })
+}
+
+test "the report refuses the options for practice" {
+  option = each("--letters 5", "--pause 5", "--flash 200")
+  at_camp(() => { expect run_command("--report {option}").exit_code == 2 })
 }

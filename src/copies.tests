@@ -1,7 +1,10 @@
 // Marked copies for other tests to use.
 import ./lamp { Timing, Transmission }
+import ./logbook { Logbook }
 import ./marking { Keypress }
 import ./morse { Letter }
+import ./progress { LetterCount, Progress }
+import ./record { Record }
 import ./review { Review }
 
 // `typed` has a word for each letter that's sent, with the keys that come 400 ms after its end, or
@@ -27,4 +30,15 @@ pub fn by_ann() -> List<Review> {
     copied("mess tent", "m e s s . n n t"),
     copied("mess tent", "m e s s . n n t"),
   ]
+}
+
+// The logbook of a scout who started at pause 6, and made these copies.
+pub fn logbook_after(letters: LetterCount, made: [Review]) -> Logbook {
+  var state = Progress.new(letters, 6), kept = Record.new()
+  for marked in made {
+    _ = state.record(marked.score())
+    kept.add(marked)
+  }
+
+  Logbook.new(state, 250, false, kept)
 }

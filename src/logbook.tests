@@ -1,14 +1,6 @@
 import ./copies
 
-fn anns_logbook() -> Logbook {
-  var state = Progress.new(7, 6), kept = Record.new()
-  for marked in copies.by_ann()[..2] {
-    _ = state.record(marked.score())
-    kept.add(marked)
-  }
-
-  Logbook.new(state, 250, false, kept)
-}
+fn anns_logbook() -> Logbook { copies.logbook_after(7, copies.by_ann()[..2]) }
 
 // Later versions have to go on reading this.
 const saved: Text = `{"progress":{"letters":7,"pause":7,"stars":0,"shaky":["s"]},"short_flash":250,`

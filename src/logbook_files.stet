@@ -59,3 +59,17 @@ pub fn save(folder: Path, name: Name, book: Logbook) {
   io.make_folders(folder)
   io.save(path_of(folder, name), json.encode(book))
 }
+
+// The scouts who have a logbook, in order of name.
+pub fn names(folder: Path) -> List<Name> {
+  claim never uses files except [files.read]
+
+  files = io.list_names(folder) catch io.Error { reason: :missing, .. } { return [] }
+  found = files.filter_map(file => {
+    stem = try file.strip_suffix(".logbook")
+    name = try Name.read(stem)
+    if name.capitals == stem { name } else { none }
+  })
+
+  found.sorted_by(name => name.capitals)
+}

@@ -1,6 +1,7 @@
 // flashlight [--scout NAME] [--logbooks DIR] [--letters N] [--pause N] [--flash N]
+// flashlight --report [--scout NAME] [--logbooks DIR]
 //
-// Runs the trainer on the terminal until the learner quits.
+// Runs the trainer on the terminal until the learner quits, or prints the leader's report.
 import cli
 import io
 import screen_io { ScreenIo }
@@ -11,6 +12,7 @@ import terminal
 import extra/term_ui as ui
 import ./app { App }
 import ./lamp
+import ./leader
 import ./logbook { Logbook }
 import ./logbook_files { Name }
 import ./progress
@@ -24,7 +26,10 @@ data Options {
   letters: progress.LetterCount?,  // letters to start with (default 3)
   pause: lamp.Pause?,              // short flashes of dark between letters (12 at first)
   flash: lamp.ShortFlash?,         // milliseconds in a short flash (250 at first)
+  report: Bool,                    // print how every scout is doing, or just the one that's named
 }
+  where not report or (letters is none and pause is none and flash is none),
+    "--report can't be used with --letters, --pause or --flash"
 
 Options is cli.Cli { scout as "--scout NAME", logbooks as "--logbooks DIR" }
 
@@ -123,8 +128,33 @@ fn practice_as(name: Name, options: Options) -> u8 {
   practice(options, book, Scout.new(folder, name, book, saved is not none))
 }
 
+// Returns the exit code.
+fn print_summary(folder: Path, name: Name) -> u8 {
+  saved = logbook_files.read(folder, name) catch e { return refuse(1, e.message(name)) }
+  book = saved else return refuse(1, "there's no scout called {name}")
+  Console.print(leader.summary(name, book))
+  0
+}
+
+fn print_report(options: Options) -> u8 {
+  // The report changes nothing, and takes no lock.
+  claim never uses files except [files.read]
+
+  folder = options.folder() catch e { return refuse(1, "{e}") }
+  if options.scout is some(name) { return print_summary(folder, name) }
+
+  names = logbook_files.names(folder) catch e { return refuse(1, e.unquoted()) }
+  if names.is_empty() { Console.print("No scouts yet.") }
+
+  var code: u8 = 0
+  for name in names { code = max(code, print_summary(folder, name)) }
+  code
+}
+
 pub fn main() -> u8 {
   options = cli.read<Options>("flashlight") catch e { return cli.report(e) }
+  if options.report { return print_report(options) }
+
   match options.scout {
     some(name) => practice_as(name, options)
     none => practice(options, options.blank_logbook(), none)

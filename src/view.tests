@@ -4,7 +4,6 @@ import extra/tui { Frame }
 import ./copies
 import ./logbook { Logbook }
 import ./logbook_files { Name }
-import ./record { Record }
 
 with Fs, Disk, FileInfo, FileControl = FakeDisk.new()
 
@@ -35,13 +34,7 @@ fn Learner.returning(
   made: [Review],
   size: (Int, Int),
 ) -> Learner {
-  var state = Progress.new(letters, 6), kept = Record.new()
-  for marked in made {
-    _ = state.record(marked.score())
-    kept.add(marked)
-  }
-
-  book = Logbook.new(state, 250, false, kept)
+  book = copies.logbook_after(letters, made)
   var learner = Learner {
     app: App.new(book, 1),
     scout: Scout.new("books", Name.read(name) else panic("not a name"), book, true),
