@@ -1,6 +1,7 @@
 // These tests run the real main on a simulated machine, which has a disk and any number of
 // terminals.
 import json
+import sim
 import extra/tui
 import server/scenarios { CommandResult, HostProcess, read_file, run_command, wait, write_file }
 import ./copies
@@ -259,4 +260,28 @@ test "the report goes in order of name, and ignores other files" {
 test "the report refuses the options for practice" {
   option = each("--letters 5", "--pause 5", "--flash 200")
   at_camp(() => { expect run_command("--report {option}").exit_code == 2 })
+}
+
+test "whatever fails during a save, the logbook opens with the last good save, and others' stay" {
+  scenarios.run(main.main, autostart: false, settings: ["HOME=/camp"], () => {
+    sim.set_max_delay(1ms)  // The lamp is read by the clock.
+    saved = json.encode(copies.logbook_after(3, [copies.copied("tea", "t e a")]))
+    for name in ["ANN", "BO"] { write_file("/camp/.flashlight/{name}.logbook", saved) }
+
+    var bo = Tent.new("--scout bo")
+    bo.press(bo.read_message())
+    simulate(() => {
+      bo.press("\r")
+      wait(1s)
+    })
+
+    seems_saved = bo.sees("You copied") and not bo.sees("wasn't saved")
+    scenarios.power_loss()
+
+    lines = report("--scout bo")
+    expect lines == "BO: letters 3, pause 5, stars 2, copies 2\n"
+      or (lines == "BO: letters 3, pause 6, stars 1, copies 1\n" and not seems_saved)
+    expect Tent.new("--scout bo").quit() == "flashlight --scout BO"
+    expect read_file("/camp/.flashlight/ANN.logbook") == saved
+  })
 }
