@@ -1,6 +1,7 @@
 #!/usr/bin/env python3
 """Runs the built program, $PROGRAM, on a pseudo-terminal. It has a letter blinked, stalls one
-message, and then copies another with a key held down for a minute's worth of repeats."""
+message, and then copies another with a key held down for a minute's worth of repeats. Then a
+scout does the same copy and is killed, and comes back to a real logbook."""
 import fcntl
 import os
 import pty
@@ -8,6 +9,7 @@ import select
 import signal
 import struct
 import subprocess
+import tempfile
 import termios
 import time
 
@@ -15,11 +17,20 @@ import time
 # comes in pieces.
 HELD_UP = "another"
 
-keyboard, terminal = pty.openpty()
-fcntl.ioctl(terminal, termios.TIOCSWINSZ, struct.pack("4H", 24, 80, 0, 0))
-command = [os.environ["PROGRAM"], "--pause", "3"]
-program = subprocess.Popen(command, stdin=terminal, stdout=terminal)
-os.close(terminal)
+
+def start(*options):
+    global keyboard, program
+    keyboard, terminal = pty.openpty()
+    fcntl.ioctl(terminal, termios.TIOCSWINSZ, struct.pack("4H", 24, 80, 0, 0))
+    program = subprocess.Popen([os.environ["PROGRAM"], *options], stdin=terminal, stdout=terminal)
+    os.close(terminal)
+    press("", "Flashlight")
+
+
+def run(*options):
+    """Runs it with no terminal, and returns its exit code, its output and its errors."""
+    ended = subprocess.run([os.environ["PROGRAM"], *options], capture_output=True, text=True, timeout=30)
+    return ended.returncode, ended.stdout, ended.stderr
 
 
 def press(keys, *expected):
@@ -53,8 +64,10 @@ def watch_a_message():
     raise AssertionError("four messages in a row were held up")
 
 
+home = tempfile.TemporaryDirectory()
+os.environ["HOME"] = home.name
 try:
-    press("", "Flashlight")
+    start("--pause", "3")
     press("t", "██████████████")
     stall_a_message()
     watch_a_message()
@@ -62,5 +75,21 @@ try:
     press("\x1b", "blinked")
     press("\x1b", "flashlight --letters 3 --pause 4")
     assert program.wait(30) == 0
+    assert run("--report") == (0, "No scouts yet.\n", "")
+    assert os.listdir(home.name) == []
+
+    start("--scout", "ann", "--pause", "3")
+    watch_a_message()
+    press("q" * 2000 + "\r", "longer pause")
+    assert run("--scout", "ANN") == (1, "", "flashlight: ANN is already practicing\n")
+    program.kill()
+    program.wait(30)
+
+    start("--scout", "Ann")
+    code, report, _ = run("--report", "--logbooks", f"{home.name}/.flashlight")
+    assert code == 0 and report.startswith("ANN: letters 3, pause 4, stars 0, copies 1\n"), report
+    press("\x1b", "flashlight --scout ANN\r\n")
+    assert program.wait(30) == 0
 finally:
     program.kill()
+    home.cleanup()
