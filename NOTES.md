@@ -25,6 +25,7 @@ None.
 - Once Z has its four stars, each good copy shortens the pause.
 - Without `--scout`, the options that are printed at the end don't include stars, so a new run starts with none. Its chart marks weak letters too, and `--logbooks` does nothing.
 - A scout's run makes the folder and an empty lock file as it starts, even if it saves nothing. If it can't, it's refused, since it couldn't keep a second run out.
+- A logbook that's a symbolic link is refused as unreadable. Its folder may be one.
 - Ctrl-C and signals such as SIGTERM also try a failed save again.
 - `--report` refuses `--letters`, `--pause` and `--flash`. It ignores files that aren't named like a logbook.
 - Between two prompt readings that are as good, or two at any lag with as many letters right, the likelier mistakes win, going by the flashes and by the learner's usual lag in that reading.

@@ -32,7 +32,7 @@ pub fn Refusal.message(self, name: Name) -> Text {
   }
 }
 
-fn path_of(folder: Path, name: Name) -> Path { "{folder}/{name.capitals}.logbook" }
+fn Name.file(self) -> Text { "{@capitals}.logbook" }
 
 // Keeps this scout's other runs out until the result is dropped, or the program ends in any way.
 // The lock has a file of its own, because each save replaces the logbook's.
@@ -47,7 +47,8 @@ pub fn lock(folder: Path, name: Name) -> io.Lock {
 pub fn read(folder: Path, name: Name) -> Logbook? {
   claim never uses files except [files.read]
 
-  saved = io.read(path_of(folder, name)) catch e {
+  // Like a save, this refuses a link, which could lead to another scout's logbook or to nothing.
+  saved = (io.Folder.open_to_read(folder).read(name.file())) catch e {
     if e.reason is :missing { return none }
     fail Refusal.unreadable(e)
   }
@@ -57,7 +58,7 @@ pub fn read(folder: Path, name: Name) -> Logbook? {
 
 pub fn save(folder: Path, name: Name, book: Logbook) {
   io.make_folders(folder)
-  io.save(path_of(folder, name), json.encode(book))
+  io.save("{folder}/{name.file()}", json.encode(book))
 }
 
 // The scouts who have a logbook, in order of name.

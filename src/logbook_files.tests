@@ -1,3 +1,4 @@
+import file_details
 import system { FakeDisk }
 
 with Fs, Disk, FileInfo, FileControl = FakeDisk.new()
@@ -34,6 +35,15 @@ test "a logbook that's empty or can't be read isn't taken for a new scout's" {
 
   Fs.denied = ["books/ANN.logbook"]
   expect read("books", named("ann")) fails :unreadable(_)
+}
+
+test "a logbook that's a link is neither read nor saved through" {
+  book = Logbook.blank(7, 6, 200)
+  save("books", named("ann"), book)
+  file_details.make_symlink(each("ANN.logbook", "nothing"), "books/BO.logbook")
+  expect read("books", named("bo")) fails :unreadable(_)
+  expect save("books", named("bo"), Logbook.blank(3, 12, 250)) fails io.Error { .. }
+  expect read("books", named("ann")) == book
 }
 
 test "a lock keeps out only the same scout, even after a save, until it's dropped" {
