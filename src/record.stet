@@ -2,6 +2,7 @@
 part record_rules
 
 import json { Json }
+import ./marking { Mark }
 import ./morse { Letter }
 import ./review { Review }
 import ./slip
@@ -39,14 +40,28 @@ pub fn Record.new() -> Record {
 
 pub fn Record.add(edit self, marked: Review) {
   claim has_added(old self, marked, self)
+  claim every letters in 0..=26 {
+    if (old self).is_within(letters) and is_sent_within(marked, letters) { @is_within(letters) }
+  }
 
   @copies += 1
   @mix_ups.push(mix_ups_in(marked))
   if @mix_ups.size > copies_counted { _ = @mix_ups.remove(0) }
 
-  for letter in Letter.all {
-    all = @tries[Int(letter)] + tries_in(marked, letter)
-    @tries[Int(letter)] = all.last_items(tries_counted)
+  for at, letter in Letter.all {
+    invariant every other: Letter {
+      if Int(other) < at {
+        @tries[Int(other)] == latest_tries(old self, marked, other)
+      } else {
+        @tries[Int(other)] == old @tries[Int(other)]
+      }
+    }
+
+    invariant every latest in @tries { latest.size <= 10 }
+
+    edit latest = @tries[at]
+    latest.append(tries_in(marked, letter))
+    if latest.size > tries_counted { latest.remove_range(0, latest.size - tries_counted) }
   }
 }
 
@@ -66,9 +81,18 @@ fn tries_in(marked: Review, letter: Letter) -> List<Try> {
 }
 
 fn mix_ups_in(marked: Review) -> List<MixUp> {
+  claim every mix_up in result { mix_up.is_possible() and was_sent(marked, mix_up) }
+
   marked.marks
     .filter(mark => mark.verdict is :misread | :run_together | :split)
-    .map(mark => MixUp { sent: marked.letters_for(mark), typed: marked.typed_for(mark) })
+    .map(mark => mix_up_for(marked, mark))
+}
+
+fn mix_up_for(marked: Review, mark: Mark) -> MixUp {
+  proved require marked.marks.has(mark) and mark.verdict is :misread | :run_together | :split
+  claim result.is_possible() and was_sent(marked, result)
+
+  MixUp { sent: marked.letters_for(mark), typed: marked.typed_for(mark) }
 }
 
 fn MixUp.is_possible(self) -> Bool {

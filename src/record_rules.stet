@@ -5,6 +5,8 @@ part of record
 // This letter's tries among the first `count` that were sent. A try is wrong unless it's marked
 // right.
 spec fn tries_among(marked: Review, letter: Letter, count: Int) -> [Try] {
+  claim result.is_empty() or any sent in marked.transmission.letters { sent.letter == letter }
+
   if count <= 0 { return [] }
 
   earlier = tries_among(marked, letter, count - 1)
@@ -17,8 +19,22 @@ spec fn tries_among(marked: Review, letter: Letter, count: Int) -> [Try] {
 // The copy has been counted, and each letter has its last ten tries.
 pub spec fn has_added(before: Record, marked: Review, after: Record) -> Bool {
   after.copies == before.copies + 1 and every letter: Letter {
-    all = before.tries_of(letter) + tries_among(marked, letter, marked.transmission.letters.size)
-    after.tries_of(letter) == all[max(all.size - 10, 0)..]
+    after.tries_of(letter) == latest_tries(before, marked, letter)
+  }
+}
+
+spec fn latest_tries(before: Record, marked: Review, letter: Letter) -> [Try] {
+  all = before.tries_of(letter) + tries_among(marked, letter, marked.transmission.letters.size)
+  all[max(all.size - 10, 0)..]
+}
+
+spec fn is_sent_within(marked: Review, letters: Int) -> Bool {
+  every sent in marked.transmission.letters { Int(sent.letter) < letters }
+}
+
+spec fn was_sent(marked: Review, mix_up: MixUp) -> Bool {
+  every letter in mix_up.sent {
+    any sent in marked.transmission.letters { sent.letter == letter }
   }
 }
 
