@@ -18,7 +18,9 @@ pub type Logbook {
 pub Logbook is Json { is_saved = true }
 
 // Whatever is saved can be read back, with nothing lost.
-claim every book: Logbook { json.decode_saved<Logbook>(json.encode(book)) == book }
+claim every book: Logbook {
+  (json.decode_saved<Logbook>(json.encode(book)) == book) catch _ { false }
+}
 
 pub fn Logbook.new(
   take progress: Progress,

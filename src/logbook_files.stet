@@ -34,6 +34,13 @@ pub fn Refusal.message(self, name: Name) -> Text {
 
 fn Name.file(self) -> Text { "{@capitals}.logbook" }
 
+// No two scouts share a file.
+claim every name: Name {
+  every other: Name {
+    if name.file() == other.file() { name == other }
+  }
+}
+
 // Keeps this scout's other runs out until the result is dropped, or the program ends in any way.
 // The lock has a file of its own, because each save replaces the logbook's.
 pub fn lock(folder: Path, name: Name) -> io.Lock {
@@ -56,9 +63,19 @@ pub fn read(folder: Path, name: Name) -> Logbook? {
   json.decode_saved<Logbook>(saved) catch e { fail Refusal.damaged(e) }
 }
 
+fn path_of(folder: Path, name: Name) -> Path { "{folder}/{name.file()}" }
+
 pub fn save(folder: Path, name: Name, book: Logbook) {
+  // The whole logbook goes to this scout's file, in one atomic and durable save.
+  claim never uses files except [io.make_folders, io.save]
+  claim before io.save(path, contents, is_durable) {
+    path.bytes == path_of(folder, name).bytes and contents == json.encode(book).bytes and is_durable
+  }
+
+  claim if succeeds { io.save returned _ }
+
   io.make_folders(folder)
-  io.save("{folder}/{name.file()}", json.encode(book))
+  io.save(path_of(folder, name), json.encode(book))
 }
 
 // The scouts who have a logbook, in order of name.

@@ -22,10 +22,10 @@ import ./view
 // Teaches you to read Morse code from a blinking lamp.
 data Options {
   scout: Name?,                    // practice as this scout, and keep their logbook
-  logbooks: cli.File?,             // the folder of logbooks (default ~/.flashlight)
-  letters: progress.LetterCount?,  // letters to start with (default 3)
-  pause: lamp.Pause?,              // short flashes of dark between letters (12 at first)
-  flash: lamp.ShortFlash?,         // milliseconds in a short flash (250 at first)
+  logbooks: cli.File?,             // the folder of logbooks, ~/.flashlight by default
+  letters: progress.LetterCount?,  // letters to start with, 3 by default
+  pause: lamp.Pause?,              // short flashes of dark between letters, 12 at first
+  flash: lamp.ShortFlash?,         // milliseconds in a short flash, 250 at first
   report: Bool,                    // print how every scout is doing, or just the one that's named
 }
   where not report or (letters is none and pause is none and flash is none),
@@ -34,6 +34,9 @@ data Options {
 Options is cli.Cli { scout as "--scout NAME", logbooks as "--logbooks DIR" }
 
 type Practice { app: App, scout: Scout? }
+
+// Nothing writes a logbook but a scout's own save.
+claim never uses files except [files.read, logbook_files.lock, Scout.save]
 
 // At this length, the lamp flashes no more than twice a second.
 const default_flash = 250
@@ -116,6 +119,9 @@ fn Practice.finish(edit self) -> Bool {
 }
 
 fn practice_as(name: Name, options: Options) -> u8 {
+  // If the logbook were read first, another run could save more before this one had the lock.
+  claim before logbook_files.read(_, whose) { logbook_files.lock(_, whose) returned _ }
+
   folder = options.folder() catch e { return refuse(1, "{e}") }
   _lock = logbook_files.lock(folder, name) catch e { return refuse(1, e.message(name)) }
   saved = logbook_files.read(folder, name) catch e { return refuse(1, e.message(name)) }

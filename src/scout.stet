@@ -9,6 +9,7 @@ pub type Scout {
   folder: Path,
   offered: Logbook,  // What the last save tried to write, or else what the run began with.
 }
+  claim every method { @name == old @name }
 
 // The caller has to hold the scout's lock from before it reads their logbook until the last save.
 pub fn Scout.new(folder: Path, name: Name, book: Logbook, has_logbook: Bool) -> Scout {
@@ -19,6 +20,8 @@ pub fn Scout.new(folder: Path, name: Name, book: Logbook, has_logbook: Bool) -> 
 pub fn Scout.is_behind(self, book: Logbook) -> Bool { book != @offered }
 
 pub fn Scout.save(edit self, book: Logbook) {
+  claim before logbook_files.save(_, name, _) { name == old @name }
+
   // The scout is told of every save that fails.
   claim (@failure is none) == (logbook_files.save(_, old @name, book) returned _)
 
