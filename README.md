@@ -20,8 +20,10 @@ You start with E, T and A. A good copy earns a star. The second star shortens th
     stet release -o out/flashlight
     out/flashlight
     out/flashlight --letters 9 --pause 6 --flash 200
+    out/flashlight --scout ann
+    out/flashlight --report
 
-`--letters` is how many letters you know (3 to 26), `--pause` is the dark between letters, in short flashes (3 to 12), and `--flash` is the length of a short flash in milliseconds (50 to 2000, and 250 by default). Nothing is saved. When you quit, it prints the options to carry on with. A run that starts with more than three letters blinks its newest before the first message. The terminal should be at least 40 by 14.
+`--letters` is how many letters you know (3 to 26), `--pause` is the dark between letters, in short flashes (3 to 12), and `--flash` is the length of a short flash in milliseconds (50 to 2000, and 250 by default). Nothing is saved without `--scout`. When you quit, it prints the options to carry on with. A run that starts afresh with more than three letters blinks its newest before the first message. The terminal should be at least 40 by 14.
 
 | Screen | Keys |
 |-|-|
@@ -29,6 +31,23 @@ You start with E, T and A. A good copy earns a star. The second star shortens th
 | Copying | Type the letters, with no spaces. Backspace erases, Enter checks the copy after the last flash, and Esc stops. |
 | Held up | After Ctrl-Z, or if the lamp is half a short flash late, the message doesn't count. Enter sends another, and Esc goes to the chart. |
 | Your copy | Enter goes on, Space blinks the message again with its letters, the arrows scroll, and Esc goes to the chart. |
+
+## Scouts and their logbooks
+`--scout NAME` practices as that scout. A name is 1 to 20 ASCII letters, digits or hyphens, begins with a letter, and may be typed in any case. Their logbook is saved as soon as a copy is marked or a new letter's blink ends. They come back to their letters, pause, stars, flash length and record, and to that blink if it's still owed. `--pause` and `--flash` replace their saved values, and `--letters` is only for a new scout.
+
+Logbooks are kept in `--logbooks DIR`, or else in `.flashlight` in your home folder. Each scout has a `NAME.logbook` there, which is JSON, and an empty `NAME.lock`, which keeps them from practicing twice at once. A lock never needs clearing, and shouldn't be removed while its scout is practicing.
+
+If a save fails, practice goes on, and the screen says so until one succeeds. Quitting tries again, and exits 1 if that fails too. A logbook that's unreadable, cut short or has impossible values is refused, and left as it is. Refusals exit 2 for a bad name or option, and otherwise 1.
+
+Each letter that's sent in a marked copy is one *try*, which is wrong unless it's marked right. A letter is *weak* if three or more of its last ten tries were wrong, and the chart marks it with `!`. The weakest has the most wrong, and ties go to the one taught first. Every message has your newest letter and the weakest of the other weak ones. Once Z has its four stars, it need only have the weakest of all. That goes for practice without `--scout` too, within the run.
+
+`--report` prints every scout, or with `--scout` just one. It changes nothing, and works while they practice.
+
+    ANN: letters 7, pause 7, stars 0, copies 3
+      weak: S 3/6
+      mix-ups: S as I 3, TE as N 2
+
+`weak` has the weakest first, with its wrong tries out of those counted. A *mix-up* is any mistake but a miss or an extra key, and the report has the three commonest that came at least twice in the last 20 copies.
 
 ## How a copy is marked
 The keys can't always settle what happened, so your copy is read in two ways. Every mark that isn't right is one mistake.
@@ -47,7 +66,7 @@ The proofs cover every message, copy and speed, for calls that don't panic. They
 - Every long flash is scheduled for exactly three times a short one. The dark is one short flash inside a letter, your pause between letters, and 7/3 of that, to the millisecond, between words. No pause is under three short flashes, and a message that you copy is sent at your own speed and pause.
 - Wherever the lamp is drawn, it's lit just when the schedule has a flash, going by the time of its last tick. The wait that's worked out for the next tick ends just when the lamp is due to change. That the timer then fires, and the drawing itself, are only tested.
 - If a tick finds the lamp late to go on or off by half a short flash or more, the message is dropped, and changes no stars, letters or pause. A new letter's blink is dropped too. A tick that's less late drops nothing. Delay after the tick, as in a slow terminal, isn't measured.
-- The lamp only blinks letters that you've reached, and each message has the newest until you've learned them all. Whichever keys you press, no new message is sent between earning a letter and the end of its blink. That goes for the newest letter of a run that starts with more than three, too. The others that it starts with are taken as known.
+- The lamp only blinks letters that you've reached, and each message has the newest until you've learned them all. Whichever keys you press, no new message is sent between earning a letter and the end of its blink. That goes for the newest letter of a run that starts afresh with more than three, too, and for a blink that a logbook says is owed. The others that it starts with are taken as known.
 
 **Marking**
 - What's marked is the message that was sent, against the keys that you typed and didn't erase, at the times that they came. What each key on the keyboard does, and reading the clock, are only tested.
@@ -57,14 +76,25 @@ The proofs cover every message, copy and speed, for calls that don't panic. They
 - If your only mistake is to misread one letter, run two together or split one, then with any lag it's marked as that, in its own place, and all the rest is marked right. Whether a misread letter is called a miscount is only tested.
 
 **Moving on**
-- The score is the letters marked right, out of those sent plus any marked extra. Your stars, letters and pause change only when a finished copy is checked, and then by that score, exactly as this page and NOTES.md say.
+- The score is the letters marked right, out of those sent plus any marked extra. During a run, your stars, letters and pause change only when a finished copy is checked, and then by that score, exactly as this page and NOTES.md say.
 - You only get a star, a letter or a shorter pause if your keys copy nine in ten of the letters, with at most two wrong keys for every nine right. A perfect copy always earns a star, until Z has its four.
 - Letters come one at a time, and are never taken away. Nor are stars, except that four become a letter.
 
+**Weak letters**
+- Your record changes only when a finished copy is checked. That counts one copy, and one try for each letter sent, which is wrong unless it's marked right. Each letter keeps its last ten.
+- The weak letters are just those with three or more wrong, and are put in order of weakness. Every message has the weakest, leaving out the newest until Z has its four stars. Drawing and printing them is only tested.
+
+**Logbooks**
+- A run's logbook has its letters, pause, stars, flash length, record and any blink that's owed. Its JSON always reads back the same, and is never refused as impossible. A run that starts from a logbook has all of that, and `--pause` and `--flash` change no letters, stars, record or owed blink.
+- Only a scout's save writes a logbook. It writes all of it, in one atomic and durable save, under the name that they started with. No two names have the same file name. A save is noted as failed just when it did fail. When saves happen, and finding the file again, are only tested.
+- The report only reads files.
+
 ## What's only tested
+- Mix-ups are tested by examples, and against a plain count over drawn copies. The report's lines, names, and the refusal of damaged logbooks are tested by examples.
+- Saving, coming back, locks and failed saves are tested by running the whole program on a simulated machine, with two scouts at once. A save is tried with a kill, a power cut and a failing disk at each of its steps.
 - The code for each letter, and the flashes that are named as lost, added or misjudged, are tested for every letter and pair of letters.
 - The words that explain a mistake are tested by making one known mistake of each kind in drawn messages, at a steady lag, and for every two letters that make a third. A miss and one other mistake are tested in the same way, to see that what's copied after the miss is marked right, though the halves of a double letter may be mixed up. With three mistakes or more that isn't always so. Drawn learners who keep up, and make any number of mistakes, are tested to be marked right on just the letters that they copied, unless fewer mistakes explain their keys. Choosing the likeliest explanation for several mistakes is only tested by examples.
-- Ctrl-Z, the screens, the keys and the options are tested by examples and random keys. Each flash and dark on the screen is timed on a simulated clock, for drawn messages and speeds. test/run.py types into the built program, and stalls it.
+- Ctrl-Z, the screens, the keys and the options are tested by examples and random keys. Each flash and dark on the screen is timed on a simulated clock, for drawn messages and speeds. test/run.py types into the built program, stalls it and kills it.
 
 ## What's checked as it runs
-The options' ranges are checked at the start. Indexes and arithmetic that the compiler can't show to be safe are checked each time, as is that a score's fumbled letters are ones that you know. If one of those failed, that key or tick would be undone.
+The options' ranges are checked at the start, and a logbook's values as it's read. Damage that leaves them all possible isn't noticed. Indexes and arithmetic that the compiler can't show to be safe are checked each time, as is that a score's fumbled letters are ones that you know. If one of those failed, that key or tick would be undone.
