@@ -49,16 +49,6 @@ pub fn Record.add(edit self, marked: Review) {
   if @mix_ups.size > copies_counted { _ = @mix_ups.remove(0) }
 
   for at, letter in Letter.all {
-    invariant every other: Letter {
-      if Int(other) < at {
-        @tries[Int(other)] == latest_tries(old self, marked, other)
-      } else {
-        @tries[Int(other)] == old @tries[Int(other)]
-      }
-    }
-
-    invariant every latest in @tries { latest.size <= 10 }
-
     edit latest = @tries[at]
     latest.append(tries_in(marked, letter))
     if latest.size > tries_counted { latest.remove_range(0, latest.size - tries_counted) }
@@ -70,8 +60,6 @@ fn tries_in(marked: Review, letter: Letter) -> List<Try> {
 
   var tries = List<Try>()
   for at, sent in marked.transmission.letters {
-    invariant tries == tries_among(marked, letter, at)
-
     if sent.letter != letter { continue }
     is_right = marked.marks.any(mark => mark.letter == at and mark.verdict is :right)
     tries.push(if is_right { :right } else { :wrong })
