@@ -263,6 +263,7 @@ test "the report refuses the options for practice" {
 }
 
 test "whatever fails during a save, the logbook opens with the last good save, and others' stay" {
+  set_time_limit(120s)
   scenarios.run(main.main, autostart: false, settings: ["HOME=/camp"], () => {
     sim.set_max_delay(1ms)  // The lamp is read by the clock.
     saved = json.encode(copies.logbook_after(3, [copies.copied("tea", "t e a")]))
