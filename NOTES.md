@@ -1,7 +1,9 @@
 # Notes
 
 ## Open questions
-None.
+The drill's ticket clashes with rule 2 in two places. A drill is a message, so the rule wins in both. Is that what's wanted?
+- The commonest mix-up may have a letter that was typed but hasn't been introduced, such as S as H with seven letters. It's passed over for the commonest whose letters all have been, even one below the report's three. If there's none, Tab isn't offered.
+- While a new letter's blink is owed, Tab isn't offered, and does nothing. It's back when that blink has ended.
 
 ## Rules that must always hold
 1. A long flash is scheduled for exactly three times as long as a short one, at any speed.
@@ -15,11 +17,15 @@ None.
 9. However a run ends, even killed while saving, my logbook opens with everything up to my last successful save.
 10. Coming back never loses my saved letters, stars or record, or skips a new letter's blink.
 11. One scout's practice never changes another's logbook.
+12. However well or badly I copy a drill, my stars, letters, pause and record stay as they were.
+13. A drill is timed and marked by the same rules as any message.
 
 ## Other rules
 - Letters are taught in the order E T A N I M S O R H D U C L P G W K F B Y V J X Q Z. There are no digits or punctuation.
 - Apart from the newest of more than three, the letters that a run starts with are only blinked if asked for. Enter does nothing while a new letter is being blinked. If that blink is cut short or held up, the next Enter starts it again.
-- A message is a camp saying, two words, or four random pairs of letters. It has the newest letter until the whole alphabet is learned. If no weak letter steers it, and it isn't a saying, it also has a letter that was fumbled in the last copy, if one was. A scout's last copy may be from an earlier run.
+- An ordinary message is a camp saying, two words, or four random pairs of letters. It has the newest letter until the whole alphabet is learned. If no weak letter steers it, and it isn't a saying, it also has a letter that was fumbled in the last copy, if one was. A scout's last copy may be from an earlier run, and is never a drill.
+- Marking a drill saves nothing, not even a new `--pause` or `--flash`, and doesn't try a failed save again.
+- Tab does nothing during a replay, or on the notice that a message was held up.
 - The pause between words is 7/3 of the pause between letters. Letters are never said to have run together across it.
 - The score is the letters that are right, out of those sent plus any extra keys. A star takes nine in ten, with every one of the newest letter right. Under six in ten lengthens the pause by one short flash, up to twelve. Stars are never lost.
 - Once Z has its four stars, each good copy shortens the pause.
