@@ -91,6 +91,10 @@ fn MixUp.is_possible(self) -> Bool {
   }
 }
 
+fn MixUp.is_among(self, known: [Letter]) -> Bool {
+  @sent.all(letter => known.has(letter)) and @typed.all(letter => known.has(letter))
+}
+
 // Such as "TE as N".
 pub fn MixUp.name(self) -> Text { "{spelled(@sent)} as {spelled(@typed)}" }
 
@@ -114,8 +118,20 @@ pub fn Record.weak_letters(self) -> List<Letter> {
     .sorted_by(letter => (-@times_wrong(letter), Int(letter)))
 }
 
-// The commonest mix-ups of the latest copies, with how often each came. Ties go alphabetically.
+// The mix-ups that the leader's report lists.
 pub fn Record.common_mix_ups(self) -> List<(MixUp, Int)> {
+  @repeated_mix_ups().first_items(mix_ups_listed)
+}
+
+// The commonest mix-up that has only these letters. A learner can type any letter, so it may not be
+// the commonest of all.
+pub fn Record.commonest_mix_up_among(self, known: [Letter]) -> MixUp? {
+  @repeated_mix_ups().first_where(((mix_up, _)) => mix_up.is_among(known))?.0
+}
+
+// The repeated mix-ups of the latest copies, with how often each came. The commonest comes first,
+// and ties go alphabetically.
+fn Record.repeated_mix_ups(self) -> List<(MixUp, Int)> {
   var counts = Map<MixUp, Int>()
   for made in @mix_ups {
     for mix_up in made { counts.increment(mix_up) }
@@ -124,7 +140,7 @@ pub fn Record.common_mix_ups(self) -> List<(MixUp, Int)> {
   counts.retain((_, times) => times >= times_when_common)
   var common = counts.map((mix_up, times) => (mix_up, times))
   common.sort_by(((mix_up, times)) => (-times, spelled(mix_up.sent), spelled(mix_up.typed)))
-  common.first_items(mix_ups_listed)
+  common
 }
 
 // Whether all that was sent is among this many of the first letters.

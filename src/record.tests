@@ -71,6 +71,23 @@ test "only the last twenty copies' mix-ups count" {
   expect record.mix_up_counts() == [] and record.copies == 21
 }
 
+fn Record.name_to_drill(self, letters: Size) -> Text? {
+  @commonest_mix_up_among(Letter.all[..letters])?.name()
+}
+
+test "the mix-up to drill is the first that the report lists" {
+  expect record_of(copies.by_ann()).name_to_drill(7) == "S as I"
+  expect record_of(copies.by_ann() + [copied("ten", ". n n")]).name_to_drill(7) == "TE as N"
+  expect record_of([copied("tea", "e e a")]).name_to_drill(3) is none
+}
+
+test "a mix-up isn't drilled until every letter that was typed has been introduced" {
+  record = record_of(List.filled(3, copied("sea", "h q r")) + List.filled(2, copied("t", "e")))
+  expect record.mix_up_counts() == ["A as R 3", "E as Q 3", "S as H 3"]
+  expect record.name_to_drill(8) == "T as E" and record.name_to_drill(9) == "A as R"
+  expect record_of(List.filled(2, copied("tea", ". n a"))).name_to_drill(3) is none
+}
+
 // What's typed for one letter of TASTE. These few come often enough to make ties.
 table Typed | keys: Str {
   same      | "="
