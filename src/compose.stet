@@ -2,6 +2,7 @@
 import random { Rng }
 import ./lamp { Symbol }
 import ./morse { Letter }
+import ./record { MixUp }
 import ./vocabulary { Message }
 
 // Returns a saying, two words, or pairs of letters that can't be guessed. The message always
@@ -27,6 +28,22 @@ pub fn message(
   first = word(known, focus, style == 1, edit rng)
   second = word(known, other, style == 1, edit rng)
   if rng.below(2) == 0 { first + second } else { second + first }
+}
+
+// Returns six words, each of which is one whole side of the mix-up. Each side comes at least twice.
+pub fn drill(mix_up: MixUp, edit rng: Rng) -> Message {
+  (sent, typed) = (as_word(mix_up.sent), as_word(mix_up.typed))
+  var words: List<Message> = [sent, sent, typed, typed]
+  for _ in 0..2 {
+    words.push(if rng.below(2) == 0 { sent } else { typed })
+  }
+
+  rng.shuffle(edit words)
+  words.flatten()
+}
+
+fn as_word(letters: [Letter]) -> Message {
+  List.filled_by(letters.size, at => Symbol { letter: letters[at], starts_word: at == 0 })
 }
 
 fn word(known: [Letter], wanted: Letter, is_scrambled: Bool, edit rng: Rng) -> Message {

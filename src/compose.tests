@@ -38,3 +38,16 @@ test "a message that needs both letters has them, and may still be a saying" {
   with_n = List.filled_by(60, _ => message(Letter.all[..7], :s, :n, true, edit rng))
   expect with_n.any(symbols => vocabulary.sayings.has(symbols))
 }
+
+fn words_of(sent: Message) -> List<Text> {
+  spelled = sent.map(symbol => (if symbol.starts_word { " " } else { "" }) + symbol.letter.name)
+  spelled.join("").words().map(text => copy text)
+}
+
+test "a drill is six whole sides, with each at least twice" (seed: u64) {
+  var rng = random.new(seed)
+  mix_up = each(MixUp { sent: [:t, :e], typed: [:n] }, MixUp { sent: [:n], typed: [:t, :e] })
+  words = words_of(drill(mix_up, edit rng))
+  (pairs, singles) = (words.count(text => text == "te"), words.count(text => text == "n"))
+  expect words.size == 6 and pairs + singles == 6 and pairs >= 2 and singles >= 2
+}
