@@ -10,14 +10,17 @@ import ./marking { Keypress }
 import ./morse { Letter }
 import ./playback { Playback }
 import ./progress { Change, Progress }
-import ./record { Record }
+import ./record { MixUp, Record }
 import ./review { Review }
+
+// A drill has only two answers, so it's too easy to count.
+pub type MessageKind = ordinary | drill
 
 pub type Stage =
   | studying  // Looking at the chart, and having letters blinked.
   | held_up   // Being told that a message couldn't be shown on time.
-  | copying(List<Keypress>)
-  | reviewing(Review, Change)
+  | copying(MessageKind, List<Keypress>)
+  | reviewing(Review, Change?)  // A drill has no change.
 
 pub type App {
   pub readonly progress: Progress,
@@ -37,7 +40,7 @@ pub type App {
   claim if @unseen is not none { @progress.letters > 3 and @progress.stars == 0 }
 
   // What's being copied is never empty, and is sent at the learner's own speed and pause.
-  claim if @stage is :copying(_) {
+  claim if @stage is :copying(_, _) {
     @playback is some(playing)
       and playing.transmission.letters.size > 0
       and playing.transmission.timing
@@ -45,8 +48,8 @@ pub type App {
   }
 
   // Only typing and erasing change a copy, and nothing swaps the message that it's a copy of.
-  claim every method except [play, go_on, type_letter, erase_letter] {
-    if @stage is :copying(_) { is_same_copy(old self, self) }
+  claim every method except [play, go_on, send_drill, type_letter, erase_letter] {
+    if @stage is :copying(_, _) { is_same_copy(old self, self) }
   }
 
   // A learner who's told that a message doesn't count may still be typing it. The notice stays
@@ -108,7 +111,7 @@ fn App.play(edit self, message: [Symbol], now: Duration) {
 // Call this when the lamp is due to change.
 pub fn App.tick(edit self, now: Duration) {
   claim if old @playback is some(playing) {
-    if old @stage is :copying(_) and playing.is_overdue(now) {
+    if old @stage is :copying(_, _) and playing.is_overdue(now) {
       @stage is :held_up and @playback is none
     } else if (old self).is_introducing() and playing.is_overdue(now) {
       @unseen == old @unseen and @playback is none
@@ -131,7 +134,7 @@ pub fn App.tick(edit self, now: Duration) {
 pub fn App.hold_up(edit self) {
   if not @is_sending() { return }
   if @is_introducing() { @playback = none }
-  if @stage is :copying(_) {
+  if @stage is :copying(_, _) {
     @stage = :held_up
     @playback = none
   }
@@ -161,9 +164,9 @@ pub fn App.demonstrate(edit self, letter: Letter, now: Duration) {
   @play([Symbol { letter, starts_word: true }], now)
 }
 
-// Sends the next message, unless there's a new letter to show first.
+// Sends the next ordinary message, unless there's a new letter to show first.
 pub fn App.go_on(edit self, now: Duration) {
-  claim if old @unseen is none { @stage == :copying([]) } else { @is_introducing() }
+  claim if old @unseen is none { @stage == :copying(:ordinary, []) } else { @is_introducing() }
 
   // A star is never earned without copying the newest letter.
   claim if not @progress.has_learned_all() {
@@ -186,7 +189,7 @@ pub fn App.go_on(edit self, now: Duration) {
   (focus, other) = @progress.letters_to_practice(weakest, edit @rng)
   message = compose.message(@progress.known(), focus, other, weakest == other, edit @rng)
   @play(message, now)
-  @stage = :copying([])
+  @stage = :copying(:ordinary, [])
 }
 
 // The newest letter is left out for as long as every message has it anyway.
@@ -197,49 +200,70 @@ fn App.weak_letter_to_practice(self) -> Letter? {
   weak.first_where(letter => @progress.has_learned_all() or letter != @progress.newest())
 }
 
+// A drill is a message, so it waits for a new letter's blink, and has only letters that have been
+// introduced.
+pub fn App.mix_up_to_drill(self) -> MixUp? {
+  if @unseen is not none { return none }
+  @record.commonest_mix_up_among(@progress.known())
+}
+
+// Sends a drill, if there's a mix-up to drill, from the chart or a marked copy.
+pub fn App.send_drill(edit self, now: Duration) {
+  if @stage is :held_up | :copying(_, _) { return }
+  mix_up = @mix_up_to_drill() else return
+
+  @play(compose.drill(mix_up, edit @rng), now)
+  @stage = :copying(:drill, [])
+}
+
 pub fn App.type_letter(edit self, letter: Letter, now: Duration) {
   claim @playback == old @playback
-  claim if old @stage is :copying(keys) and @playback is some(playing) {
-    @stage is :copying(typed)
+  claim if old @stage is :copying(kind, keys) and @playback is some(playing) {
+    @stage is :copying(same, typed)
+      and same == kind
       and typed == keys + [Keypress { letter, at: (now - playing.started).ms() }]
   }
 
-  if edit @stage is :copying(keys) and @playback is some(playing) {
+  if edit @stage is :copying(_, keys) and @playback is some(playing) {
     keys.push(Keypress { letter, at: playing.time_at(now) })
   }
 }
 
 pub fn App.erase_letter(edit self) {
   claim @playback == old @playback
-  claim if old @stage is :copying(keys) {
-    @stage is :copying(typed) and typed == keys[..max(keys.size - 1, 0)]
+  claim if old @stage is :copying(kind, keys) {
+    @stage is :copying(same, typed) and same == kind and typed == keys[..max(keys.size - 1, 0)]
   }
 
-  if edit @stage is :copying(keys) { _ = keys.pop() }
+  if edit @stage is :copying(_, keys) { _ = keys.pop() }
 }
 
 // Marks the copy, once the last flash is over.
 pub fn App.check_copy(edit self) {
-  claim if old @stage is :copying(_) and not (old self).is_sending() {
+  claim if old @stage is :copying(_, _) and not (old self).is_sending() {
     has_marked_copy(old self, self)
   }
 
-  // A perfect copy always earns a star, until there are none left to earn.
-  claim if is_perfect_copy(old self) {
+  // A perfect copy of an ordinary message always earns a star, until there are none left to earn.
+  claim if old @stage is :copying(:ordinary, _) and is_perfect_copy(old self) {
     progress.stars_earned(@progress) == min(progress.stars_earned(old @progress) + 1, 4 * 26)
   }
 
-  :copying(keys) = @stage else return
+  :copying(kind, keys) = @stage else return
   playing = @playback else return
   if @is_sending() { return }
 
   marked = Review.new(playing.transmission, keys)
+  @playback = none
+  if kind is :drill {
+    @stage = :reviewing(marked, none)
+    return
+  }
 
   // allow(slow-guard): It checks a message's dozen letters once.
   change = @progress.record(marked.score())
   @record.add(marked)
   @stage = :reviewing(marked, change)
-  @playback = none
   if change is :new_letter(letter) { @unseen = letter }
 }
 

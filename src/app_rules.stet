@@ -22,16 +22,25 @@ spec fn is_same_copy(before: App, after: App) -> Bool {
     and later.started == earlier.started
 }
 
-// The message had ended. The keys that were typed have been marked against it, and their score and
-// tries have been recorded.
+// The message had ended. The keys that were typed have been marked against it, and that has
+// counted unless it was a drill.
 spec fn has_marked_copy(before: App, after: App) -> Bool {
-  before.stage is :copying(keys)
+  before.stage is :copying(kind, keys)
     and before.playback is some(playing)
     and lamp.is_over(playing.transmission, playing.shown)
     and after.stage is :reviewing(marked, change)
     and marked.transmission == playing.transmission
     and marked.keys == keys
-    and record.has_added(before.record, marked, after.record)
+    and match kind {
+      :ordinary => change is some(reported) and has_counted(before, marked, reported, after)
+      :drill =>
+        change is none and after.progress == before.progress and after.record == before.record
+    }
+}
+
+// The copy's score and tries have been recorded.
+spec fn has_counted(before: App, marked: Review, change: Change, after: App) -> Bool {
+  record.has_added(before.record, marked, after.record)
     and progress.is_reported(before.progress, change, after.progress)
     and any score: progress.Score {
       review.is_score_of(marked, score)
@@ -46,7 +55,7 @@ spec fn has_moved_on(before: Progress, after: Progress) -> Bool {
 
 // The keys copy nine in ten of the letters that were sent, and they aren't buried in wrong keys.
 spec fn is_good_copy(state: App) -> Bool {
-  :copying(keys) = state.stage else return false
+  :copying(_, keys) = state.stage else return false
   playing = state.playback else return false
   copied = review.letters_copied(playing.transmission, keys)
   copied > 0
@@ -56,7 +65,7 @@ spec fn is_good_copy(state: App) -> Bool {
 
 // The message has ended, and there's the right key for each letter and no other.
 spec fn is_perfect_copy(state: App) -> Bool {
-  :copying(keys) = state.stage else return false
+  :copying(_, keys) = state.stage else return false
   playing = state.playback else return false
   lamp.is_over(playing.transmission, playing.shown)
     and marking.is_perfect(playing.transmission.letters, keys)

@@ -32,6 +32,11 @@ pub fn by_ann() -> List<Review> {
   ]
 }
 
+// The same Ann, if her fourth copy had earned a star.
+pub fn by_ann_with_star() -> List<Review> {
+  by_ann()[..3] + [copied("mess tent", "m e s s t e n t")]
+}
+
 // The logbook of a scout who started at pause 6, and made these copies.
 pub fn logbook_after(letters: LetterCount, made: [Review]) -> Logbook {
   var state = Progress.new(letters, 6), kept = Record.new()

@@ -98,6 +98,9 @@ fn MixUp.is_among(self, known: [Letter]) -> Bool {
 // Such as "TE as N".
 pub fn MixUp.name(self) -> Text { "{spelled(@sent)} as {spelled(@typed)}" }
 
+// Such as "TE/N".
+pub fn MixUp.short_name(self) -> Text { "{spelled(@sent)}/{spelled(@typed)}" }
+
 fn spelled(letters: [Letter]) -> Text { letters.map(letter => letter.capital()).join("") }
 
 pub fn Record.tries_of(self, letter: Letter) -> [Try] { @tries[Int(letter)] }

@@ -1,7 +1,7 @@
 // What the screen shows, and what each key does.
 import extra/term_ui as ui
 import extra/tui { Run, Style }
-import ./app { App }
+import ./app { App, MessageKind }
 import ./lamp
 import ./marking { Keypress }
 import ./morse { Letter }
@@ -26,7 +26,7 @@ pub fn show(edit app: App, edit scout: Scout?) {
     match app.stage {
       :studying => study_screen(edit app, scout)
       :held_up => held_up_screen(edit app, scout)
-      :copying(keys) => copy_screen(edit app, edit scout, keys)
+      :copying(kind, keys) => copy_screen(edit app, edit scout, kind, keys)
       :reviewing(_, _) if app.playback is some(playing) => replay_screen(edit app, scout, playing)
       :reviewing(marked, change) => review_screen(edit app, scout, marked, change)
     }
@@ -94,6 +94,7 @@ fn study_screen(edit app: App, scout: Scout?) {
   next = if app.unseen is none { "send me a message" } else { "see the new letter" }
   if not app.is_introducing() and ui.is_pressed(:enter, help: next) { app.go_on(ui.elapsed()) }
   if ui.is_pressed(:escape, help: "quit") { ui.quit() }
+  offer_drill(edit app)
 }
 
 fn held_up_screen(edit app: App, scout: Scout?) {
@@ -105,7 +106,7 @@ fn held_up_screen(edit app: App, scout: Scout?) {
   if ui.is_pressed(:escape, help: "chart") { app.study() }
 }
 
-fn copy_screen(edit app: App, edit scout: Scout?, keys: [Keypress]) {
+fn copy_screen(edit app: App, edit scout: Scout?, kind: MessageKind, keys: [Keypress]) {
   night_scene(app.playback, () => save_notice(scout))
   ui.label(" ")
   ui.with_size(height: :fixed(1), (columns, _) => {
@@ -132,14 +133,14 @@ fn copy_screen(edit app: App, edit scout: Scout?, keys: [Keypress]) {
     app.check_copy()
 
     // This comes before the report is drawn, so a copy is safe by the time that its marks are seen.
-    if edit scout is some(named) { named.save(app.logbook()) }
+    if kind is :ordinary and edit scout is some(named) { named.save(app.logbook()) }
   }
 
   if is_backspace_pressed() { app.erase_letter() }
   if ui.is_pressed(:escape, help: "stop") { app.study() }
 }
 
-fn review_screen(edit app: App, scout: Scout?, marked: Review, change: Change) {
+fn review_screen(edit app: App, scout: Scout?, marked: Review, change: Change?) {
   save_notice(scout)
   ui.label(" ")
   ui.scroll(
@@ -148,10 +149,17 @@ fn review_screen(edit app: App, scout: Scout?, marked: Review, change: Change) {
   )
   ui.text(news(change, app.progress), style: accent)
 
-  next = if change is :new_letter(_) { "see the new letter" } else { "next message" }
+  next = if change is some(:new_letter(_)) { "see the new letter" } else { "next message" }
   if ui.is_pressed(:enter, help: next) { app.go_on(ui.elapsed()) }
   if ui.is_pressed(:char(' '), help: "watch it again") { app.replay(ui.elapsed()) }
   if ui.is_pressed(:escape, help: "chart") { app.study() }
+  offer_drill(edit app)
+}
+
+// Call this after a screen's other keys, so that it isn't split across two rows at 40 columns.
+fn offer_drill(edit app: App) {
+  mix_up = app.mix_up_to_drill() else return
+  if ui.is_pressed(:tab, help: "drill {mix_up.short_name()}") { app.send_drill(ui.elapsed()) }
 }
 
 fn replay_screen(edit app: App, scout: Scout?, playing: Playback) {
@@ -166,8 +174,9 @@ fn replay_screen(edit app: App, scout: Scout?, playing: Playback) {
   if ui.is_pressed(:enter, help: "back to my copy") or ui.is_pressed(:escape) { app.end_replay() }
 }
 
-fn news(change: Change, state: Progress) -> Text {
-  match change {
+fn news(change: Change?, state: Progress) -> Text {
+  counted = change else return "That was a drill, so it doesn't count."
+  match counted {
     :steady => if state.has_learned_all() {
       "Ready when you are."
     } else {

@@ -4,6 +4,7 @@ import extra/tui { Frame }
 import ./copies
 import ./logbook { Logbook }
 import ./logbook_files { Name }
+import ./marking { Verdict }
 
 with Fs, Disk, FileInfo, FileControl = FakeDisk.new()
 
@@ -322,7 +323,7 @@ test "typing during a flash doesn't change its length" {
   learner.session.advance(100ms)
   learner.press("t")
   expect learner.sees("████") and learner.session.next_timeout() == length - 100ms
-  expect learner.app.stage == :copying([Keypress { letter: :t, at: 1100 }])
+  expect learner.app.stage == :copying(:ordinary, [Keypress { letter: :t, at: 1100 }])
 }
 
 test "Enter waits for the last flash, and Backspace erases a letter" {
@@ -345,7 +346,7 @@ test "while copying, letters are typed, Backspace erases, and no other key chang
   // Ctrl-C, Ctrl-Z and Esc end the copy, and have their own tests.
   if byte is 0x03 | 0x1a | 0x1b { return }
   learner.press("{Char(byte)}")
-  :copying(keys) = learner.app.stage else panic("the copy has ended")
+  :copying(:ordinary, keys) = learner.app.stage else panic("the copy has ended")
   expect keys.map(key => key.letter.name).join("") == match byte {
     0x08 | 0x7f => "t"
     'a'..='z' | 'A'..='Z' => "te{Char(byte.lower_ascii())}"
@@ -399,7 +400,7 @@ fn Learner.expect_blink_then_message(edit self) {
   @press("\r")
   expect @watch() == [750ms, 250ms] and @sees("A • –      N – •")
   @press("\r")
-  expect @app.stage is :copying(_) and @message().contains("n")
+  expect @app.stage is :copying(:ordinary, _) and @message().contains("n")
 }
 
 test "going to the chart with Esc doesn't skip a new letter's blink" {
@@ -422,7 +423,7 @@ test "a new letter can be blinked by its own key" {
   learner.press("n")
   expect learner.watch() == [750ms, 250ms]
   learner.press("\r")
-  expect learner.app.stage is :copying(_)
+  expect learner.app.stage is :copying(:ordinary, _)
 }
 
 test "a new letter is blinked again if another letter cut it short" {
@@ -472,7 +473,7 @@ test "a run's first Enter blinks its newest letter, unless it has only three" {
   }
 
   learner.press("\r")
-  expect learner.app.stage is :copying(_)
+  expect learner.app.stage is :copying(:ordinary, _)
 }
 
 test "Z's fourth star ends the alphabet, and messages go on" {
@@ -601,7 +602,7 @@ test "any change of the lamp drops a new letter's blink just when it's half a sh
   _ = learner.watch()
   learner.press("\r")
   expect learner.sees("This is your new letter, N") == is_dropped
-  expect (learner.app.stage is :copying(_)) == not is_dropped
+  expect (learner.app.stage is :copying(:ordinary, _)) == not is_dropped
 }
 
 test "a key that was meant for a message doesn't hide that it was held up" {
@@ -671,6 +672,176 @@ test "a report that's too long for the screen scrolls" {
   expect learner.sees("{last} Missed")
 }
 
+// The words of the message that's being sent.
+fn Learner.words(self) -> List<Text> {
+  playing = @app.playback else panic("nothing is being sent")
+  var words = List<Text>()
+  for sent in playing.transmission.letters {
+    if sent.starts_word { words.push("") }
+    words[words.size - 1].add(sent.letter.name)
+  }
+
+  words
+}
+
+// Types an answer 400 ms after the end of each word, and then has the copy checked.
+fn Learner.answer_words(edit self, answers: [Text]) {
+  playing = @app.playback else panic("nothing is being sent")
+  letters = playing.transmission.letters
+  var answered = 0
+  for at, sent in letters {
+    if letters.get(at + 1)?.starts_word == false { continue }
+    @wait(playing.started + Duration.from_ms(sent.end + 400) - @now)
+    @press(answers[answered])
+    answered += 1
+  }
+
+  @press("\r")
+}
+
+// Waits for the lamp to finish, and returns each dark of more than a second.
+fn Learner.pauses(edit self) -> List<Duration> {
+  @glimpses().filter_map(seen => if seen is :dark(length) and length > 1s { length } else { none })
+}
+
+fn Learner.verdicts(self) -> List<Verdict> {
+  :reviewing(marked, _) = @app.stage else panic("there's no marked copy")
+  marked.marks.map(mark => mark.verdict)
+}
+
+fn ann_with_star() -> Learner {
+  Learner.returning("ann", 7, copies.by_ann_with_star(), (80, 24))
+}
+
+const drill_news = "That was a drill, so it doesn't count."
+
+test "Tab sends a drill, which is marked and explained, but doesn't count" {
+  var ann = ann_with_star()
+  before = ann.app.logbook()
+  expect ann.sees("tab drill S/I")
+
+  ann.press("\t")
+  words = ann.words()
+  ann.answer_words(List.filled(6, "i"))
+  expect ann.verdicts() == words.map(word => if word == "i" { Verdict.right } else { :misread })
+  expect ann.sees("2 Miscounted: you read S as I") and ann.sees(drill_news)
+  expect ann.sees("pause 7") and ann.app.logbook() == before and Fs.files.is_empty()
+}
+
+test "a perfect drill earns nothing, can be watched again, and is followed by ordinary practice" {
+  var ann = ann_with_star()
+  ann.press("\t")
+  expect ann.pauses() == List.filled(5, 4083ms)
+
+  ann.press("\r\t")
+  words = ann.words()
+  ann.answer_words(words)
+  expect ann.sees("You copied 6 of 6") and ann.sees("pause 7   ★ ☆ ☆ ☆")
+
+  ann.press(" \t")
+  expect ann.sees("back to my copy") and ann.words() == words
+  expect ann.pauses() == List.filled(5, 4083ms)
+
+  ann.press("\r")
+  expect ann.sees(drill_news)
+  ann.copy_perfectly()
+  expect ann.sees("pause 6   ★ ★ ☆ ☆") and ann.app.record.copies == 5 and not ann.sees(drill_news)
+}
+
+test "each drill is drawn afresh" {
+  var ann = ann_with_star()
+  drills = List.filled_by(200, _ => {
+    ann.press("\t")
+    words = ann.words()
+    ann.press("\x1b")
+    words
+  })
+
+  expect drills.all(words => words.size == 6)
+  expect Set.of(drills.map(words => Int(words.count(word => word == "s")))) == Set.of([2, 3, 4])
+  for place in 0..6 {
+    expect Set.of(drills.map(words => copy words[place])).keys().sorted() == ["i", "s"]
+  }
+}
+
+// This scout has six letters, pause 6 and a star. They've split A twice, and run TE together twice.
+fn scout_who_splits(size: (Int, Int) = (80, 24)) -> Learner {
+  muddled = copies.copied("item in a tin", "i . n m i n et t i n")
+  Learner.returning("bo", 6, [muddled, muddled, copies.copied("mint", "m i n t")], size)
+}
+
+test "a side of two letters is one word, whose letters can run together" {
+  var bo = scout_who_splits()
+  before = bo.app.logbook()
+  expect before.record.common_mix_ups().map(((mix_up, times)) => "{mix_up.name()} {times}")
+    == ["A as ET 2", "TE as N 2"]
+  expect bo.sees("6 letters   pause 6   ★ ☆ ☆ ☆") and bo.sees("tab drill A/ET")
+
+  bo.press("\t")
+  var expected = List<Duration>()
+  for at, word in bo.words() {
+    if at > 0 { expected.push(3500ms) }
+    if word == "et" { expected.push(1500ms) }
+  }
+
+  expect bo.pauses() == expected
+
+  bo.press("\r\t")
+  words = bo.words()
+  bo.answer_words(List.filled(6, "a"))
+  expect bo.verdicts() == words.map(word => if word == "a" { Verdict.right } else { :run_together })
+  expect bo.app.logbook() == before
+}
+
+test "Tab does nothing during a drill, and Esc goes to the chart" {
+  var ann = ann_with_star()
+  ann.press("\ts")
+  (stage, playing) = (ann.app.stage, ann.app.playback)
+  ann.press("\t")
+  expect ann.app.stage == stage and ann.app.playback == playing and not ann.sees("tab")
+
+  ann.press("\x1b")
+  expect ann.sees("quit") and ann.watch().is_empty()
+}
+
+test "after a drill is held up, Enter sends an ordinary message" {
+  var ann = ann_with_star()
+  before = ann.app.logbook()
+  ann.press("\t")
+  if each(false, true) { ann.suspend() } else { ann.stall_at_change(3, 125ms) }
+  ann.press("\t")
+  expect ann.sees("held up") and not ann.sees("tab") and ann.app.logbook() == before
+
+  ann.copy_perfectly()
+  expect ann.sees("★ ★ ☆ ☆") and ann.app.record.copies == 5
+}
+
+test "a drill never has a letter that hasn't been introduced" {
+  var made = List.filled(3, copies.copied("sit", "h i t"))
+  var ann = Learner.returning("ann", 7, made, (80, 24))
+  ann.press("\t")
+  expect not ann.sees("tab") and ann.watch().is_empty()
+
+  made.push(copies.copied("tent", "e e n e"))
+  expect Learner.returning("ann", 9, made, (80, 24)).sees("tab drill T/E")
+  expect Learner.returning("ann", 10, made, (80, 24)).sees("tab drill S/H")
+}
+
+test "a drill waits for the end of a new letter's blink" {
+  var ann = ann_with_star()
+  for _ in 0..3 { ann.copy_perfectly() }
+  ann.press("\t")
+  expect ann.sees("a new letter: O") and not ann.sees("tab")
+
+  ann.press("\x1b")
+  ann.press("\t")
+  expect not ann.sees("tab") and ann.watch().is_empty()
+
+  ann.press("\r\t")
+  expect not ann.sees("tab") and ann.watch() == [750ms, 750ms, 750ms]
+  expect ann.sees("tab drill S/I")
+}
+
 type Step = enter | escape | space | backspace | letter(Letter) | wait(u16) | watch | resize(u8, u8)
 
 test "no keys, waits or sizes break the screen" (
@@ -693,6 +864,6 @@ test "no keys, waits or sizes break the screen" (
     }
 
     learner.render()
-    expect not (learner.app.stage is :copying(_) and learner.app.playback is none)
+    expect not (learner.app.stage is :copying(_, _) and learner.app.playback is none)
   }
 }
