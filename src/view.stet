@@ -15,6 +15,7 @@ import ./scout { Scout }
 const accent = Style { color: :yellow, bold: true }
 const warning = Style { color: :red, bold: true }
 const chart_cell_width = 11
+const chart_hint = "Press one of these letters to see it blinked, or Enter to copy a message."
 
 // This runs again after every key or timer, so the state only changes inside a handler.
 pub fn show(edit app: App, edit scout: Scout?) {
@@ -69,9 +70,13 @@ fn save_notice(scout: Scout?) {
   }
 }
 
-fn study_hint(app: App) -> Text {
+fn study_hint(app: App, columns: Size) -> Text {
   match app.unseen {
-    none => "Press one of these letters to see it blinked, or Enter to copy a message."
+    // With a drill on offer, the keys may take two rows. If this did too, a small terminal would
+    // have none left for the chart.
+    none if columns < chart_hint.size and app.mix_up_to_drill() is not none =>
+      "Press one of these letters to see it."
+    none => chart_hint
     some(letter) if app.is_introducing() =>
       "Watch the lamp. This is your new letter, {letter.capital()}."
     some(letter) =>
@@ -88,7 +93,7 @@ fn study_screen(edit app: App, scout: Scout?) {
 
   caption(app.playback)
   ui.scroll("chart", () => chart(app.progress.known(), weak))
-  ui.text(study_hint(app), align: :center)
+  ui.with_size(height: :fit, (columns, _) => ui.text(study_hint(app, columns), align: :center))
 
   on_letter(letter => app.demonstrate(letter, ui.elapsed()))
   next = if app.unseen is none { "send me a message" } else { "see the new letter" }

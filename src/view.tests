@@ -211,7 +211,8 @@ test "the chart names the scout and marks their weak letters, which steer their 
 }
 
 test "the longest name and every weak letter leave room for the lamp and the chart at 40 by 14" {
-  missed = List.filled(3, copies.copied("abcdefghijklmnopqrstuvwxyz", ""))
+  typed = each("", "et")
+  missed = List.filled(3, copies.copied("abcdefghijklmnopqrstuvwxyz", typed))
   var learner = Learner.returning("wilhelmina-elizabeth", 26, missed, (40, 14))
   Fs.free_bytes = 0
   learner.copy_missing(Letter.all)
@@ -222,6 +223,7 @@ test "the longest name and every weak letter leave room for the lamp and the cha
   title = learner.frame.text().lines()[2..5].join(" ")
   expect Letter.all.all(letter => title.words().has(letter.capital()))
   expect learner.sees("▄████████▄") and learner.sees("▀████████▀")
+  expect learner.sees("tab drill A/ET") == (typed == "et")
 
   for row in Letter.all.chunks(3) {
     expect row.all(letter => learner.sees("{letter.capital()}! {letter.pattern()}"))
@@ -842,7 +844,62 @@ test "a drill waits for the end of a new letter's blink" {
   expect ann.sees("tab drill S/I")
 }
 
-type Step = enter | escape | space | backspace | letter(Letter) | wait(u16) | watch | resize(u8, u8)
+// Whether this is on the screen, even if it's split between two rows.
+fn Learner.reads(self, text: Str) -> Bool { @frame.text().words().list().join(" ").contains(text) }
+
+// Asks for messages until one has a T, and reads just its first T as E.
+fn Learner.read_t_as_e(edit self) {
+  @press("\r")
+  while not @message().contains("t") {
+    @press("\x1b")
+    @press("\r")
+  }
+
+  _ = @watch()
+  message = @message()
+  (before, some(after)) = message.cut('t') else panic("there's no T")
+  @press("{before}e{after}\r")
+}
+
+test "without --scout, a drill is offered once a mix-up has come twice" {
+  var learner = Learner.new(size: (40, 14))
+  learner.read_t_as_e()
+  learner.press("\t")
+  expect learner.sees("You copied") and not learner.sees("tab")
+
+  learner.press("\x1b")
+  learner.press("\t")
+  expect learner.sees("quit") and not learner.sees("tab") and learner.watch().is_empty()
+
+  learner.read_t_as_e()
+  expect learner.sees("tab drill T/E")
+  expect learner.reads("enter next message space watch it again escape chart")
+
+  learner.press("\t")
+  learner.answer_words(learner.words())
+  expect learner.sees(drill_news) and learner.sees("tab drill T/E")
+}
+
+test "the offer of a drill leaves room for the chart and the other keys in 14 rows" {
+  var bo = scout_who_splits((each(40..81), 14))
+  expect bo.reads("enter send me a message escape quit tab drill A/ET")
+  expect bo.sees("E •")
+  expect bo.sees("Press one of these letters")
+
+  bo.press("\x1b[B")
+  expect bo.sees("M – –")
+}
+
+type Step =
+  | enter
+  | escape
+  | space
+  | tab
+  | backspace
+  | letter(Letter)
+  | wait(u16)
+  | watch
+  | resize(u8, u8)
 
 test "no keys, waits or sizes break the screen" (
   steps: List<Step>,
@@ -856,6 +913,7 @@ test "no keys, waits or sizes break the screen" (
       :enter => learner.press("\r")
       :escape => learner.press("\x1b")
       :space => learner.press(" ")
+      :tab => learner.press("\t")
       :backspace => learner.press("\x7f")
       :letter(letter) => learner.press(letter.name)
       :wait(ms) => learner.session.advance(Duration.from_ms(ms))
