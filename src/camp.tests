@@ -36,9 +36,10 @@ fn Tent.press(self, keys: Str) {
   wait(100ms)
 }
 
-// Asks for a message, and reads it from the lamp. Its short flashes have to last 200 to 250 ms.
-fn Tent.read_message(edit self) -> Text {
-  @press("\r")
+// Asks for a message with this key, and reads it from the lamp. Its short flashes have to last 200
+// to 250 ms.
+fn Tent.read_message(edit self, key: Str = "\r") -> Text {
+  @press(key)
   var seen = ""
   while not @sees("check my copy") {
     expect @sees("type each letter")
@@ -128,6 +129,30 @@ test "a returning scout's --pause and --flash are saved with their next copy, an
     expect ann.sees("████")
     wait(100ms)
     expect not ann.sees("████")
+  })
+}
+
+test "drills leave a logbook byte for byte as it was, and the next message counts" {
+  at_camp(() => {
+    saved = json.encode(copies.logbook_after(7, copies.by_ann_with_star()))
+    write_file("/camp/.flashlight/ANN.logbook", saved)
+    expect report().starts_with("ANN: letters 7, pause 7, stars 1, copies 4\n")
+    expect report().ends_with("  mix-ups: S as I 3, TE as N 2\n")
+
+    // A save would write the new flash length.
+    var ann = Tent.new(each("--scout ann", "--scout ann --flash 200"))
+    expect ann.sees("tab drill S/I")
+    first = ann.read_message("\t")
+    ann.press("iiiiii\r")
+    expect ann.sees("You copied {first.count("i")} of 6") and ann.sees("doesn't count")
+    expect read_file("/camp/.flashlight/ANN.logbook") == saved
+
+    ann.press("{ann.read_message("\t")}\r")
+    expect ann.sees("You copied 6 of 6") and ann.sees("pause 7   ★ ☆ ☆ ☆")
+    expect read_file("/camp/.flashlight/ANN.logbook") == saved
+
+    ann.copy_perfectly()
+    expect report().starts_with("ANN: letters 7, pause 6, stars 2, copies 5\n")
   })
 }
 

@@ -907,7 +907,12 @@ test "no keys, waits or sizes break the screen" (
   seed: u64,
 ) {
   var learner = Learner.new(letters, seed)
-  if each(false, true) { learner.see_newest_letter() }
+  match each(0..3) {
+    0 => {}
+    1 => learner.see_newest_letter()
+    else => learner = scout_who_splits()
+  }
+
   for step in steps.first_items(20) {
     match step {
       :enter => learner.press("\r")

@@ -1,9 +1,12 @@
 #!/usr/bin/env python3
 """Runs the built program, $PROGRAM, on a pseudo-terminal. It has a letter blinked, stalls one
 message, and then copies another with a key held down for a minute's worth of repeats. Then a
-scout does the same copy and is killed, and comes back to a real logbook."""
+scout does the same copy and is killed, and comes back to a real logbook. Last, they copy a drill
+in the same way."""
 import fcntl
+import json
 import os
+import pathlib
 import pty
 import select
 import signal
@@ -56,11 +59,12 @@ def stall_a_message():
     press("", HELD_UP)
 
 
-def watch_a_message():
+def watch_a_message(key="\r"):
     """A busy machine may hold a message up, so this asks for another, as a learner would."""
     for _ in range(4):
-        if press("\r", "check my copy", HELD_UP) == "check my copy":
+        if press(key, "check my copy", HELD_UP) == "check my copy":
             return
+        press("\x1b", "quit")
     raise AssertionError("four messages in a row were held up")
 
 
@@ -90,6 +94,16 @@ try:
     assert code == 0 and report.startswith("ANN: letters 3, pause 4, stars 0, copies 1\n"), report
     press("\x1b", "flashlight --scout ANN\r\n")
     assert program.wait(30) == 0
+
+    logbook = pathlib.Path(home.name, ".flashlight", "ANN.logbook")
+    book = json.loads(logbook.read_text())
+    book["record"]["mix_ups"] = [[{"sent": ["t"], "typed": ["e"]}] * 2]
+    logbook.write_text(json.dumps(book))
+    start("--scout", "ann", "--pause", "3")
+    watch_a_message("\t")
+    press("q" * 2000 + "\r", "copied")
+    press("\x03", "flashlight --scout ANN\r\n")
+    assert program.wait(30) == 130 and logbook.read_text() == json.dumps(book)
 finally:
     program.kill()
     home.cleanup()
