@@ -67,6 +67,16 @@ pub type App {
     if has_moved_on(old @progress, @progress) { is_good_copy(old self) }
   }
 
+  // However well or badly a drill is copied, nothing in the logbook changes.
+  claim every method {
+    if old @stage is :copying(:drill, _) {
+      @progress == old @progress
+        and @record == old @record
+        and @unseen == old @unseen
+        and @short_flash == old @short_flash
+    }
+  }
+
   // No message is sent between earning a letter and seeing it blinked.
   claim if @unseen is some(letter) {
     Int(letter) == @progress.letters - 1 and @stage is :studying | :reviewing(_, _)
@@ -203,12 +213,29 @@ fn App.weak_letter_to_practice(self) -> Letter? {
 // A drill is a message, so it waits for a new letter's blink, and has only letters that have been
 // introduced.
 pub fn App.mix_up_to_drill(self) -> MixUp? {
+  claim if result is some(chosen) { may_drill(self, chosen) }
+  claim every other: MixUp {
+    if may_drill(self, other) {
+      result is some(chosen)
+        and record.times_made(@record, chosen) >= record.times_made(@record, other)
+    }
+  }
+
   if @unseen is not none { return none }
   @record.commonest_mix_up_among(@progress.known())
 }
 
 // Sends a drill, if there's a mix-up to drill, from the chart or a marked copy.
 pub fn App.send_drill(edit self, now: Duration) {
+  claim if old @stage is :studying | :reviewing(_, _)
+      and (old self).mix_up_to_drill() is some(mix_up) {
+    @stage == :copying(:drill, [])
+      and @playback is some(playing)
+      and is_drill_of(mix_up, playing.transmission)
+  } else {
+    self == old self
+  }
+
   if @stage is :held_up | :copying(_, _) { return }
   mix_up = @mix_up_to_drill() else return
 

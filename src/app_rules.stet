@@ -82,3 +82,23 @@ spec fn may_steer(state: App, letter: Letter) -> Bool {
   record.is_weak(state.record, letter)
     and (state.progress.stars == 4 or Int(letter) != state.progress.letters - 1)
 }
+
+// No blink is owed, the mix-up has come twice, and all of its letters have been introduced.
+spec fn may_drill(state: App, mix_up: MixUp) -> Bool {
+  state.unseen is none
+    and record.times_made(state.record, mix_up) >= 2
+    and (every letter in mix_up.sent { Int(letter) < state.progress.letters })
+    and (every letter in mix_up.typed { Int(letter) < state.progress.letters })
+}
+
+spec fn is_drill_of(mix_up: MixUp, transmission: Transmission) -> Bool {
+  any words: List<List<Symbol>> {
+    compose.are_drill_words(words, mix_up) and carries(transmission, words.flatten())
+  }
+}
+
+spec fn carries(transmission: Transmission, message: [Symbol]) -> Bool {
+  transmission.letters.size == message.size and every at, sent in transmission.letters {
+    sent.letter == message[at].letter and sent.starts_word == message[at].starts_word
+  }
+}

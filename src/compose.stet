@@ -32,17 +32,44 @@ pub fn message(
 
 // Returns six words, each of which is one whole side of the mix-up. Each side comes at least twice.
 pub fn drill(mix_up: MixUp, edit rng: Rng) -> Message {
+  claim any words: List<Message> { are_drill_words(words, mix_up) and result == words.flatten() }
+  claim result.size >= mix_up.sent.size
+  claim every symbol in result {
+    mix_up.sent.has(symbol.letter) or mix_up.typed.has(symbol.letter)
+  }
+
   (sent, typed) = (as_word(mix_up.sent), as_word(mix_up.typed))
   var words: List<Message> = [sent, sent, typed, typed]
-  for _ in 0..2 {
+  for done in 0..2 {
+    invariant words.size == 4 + done and every side in words { side == sent or side == typed }
+    invariant words.count(side => spells(side, mix_up.sent)) >= 2
+    invariant words.count(side => spells(side, mix_up.typed)) >= 2
+
     words.push(if rng.below(2) == 0 { sent } else { typed })
   }
 
   rng.shuffle(edit words)
+  prove are_drill_words(words, mix_up)
   words.flatten()
 }
 
+pub spec fn are_drill_words(words: [Message], mix_up: MixUp) -> Bool {
+  words.size == 6
+    and (every side in words { spells(side, mix_up.sent) or spells(side, mix_up.typed) })
+    and words.count(side => spells(side, mix_up.sent)) >= 2
+    and words.count(side => spells(side, mix_up.typed)) >= 2
+}
+
+// The symbols are these letters, as one word.
+spec fn spells(symbols: [Symbol], letters: [Letter]) -> Bool {
+  symbols.size == letters.size and every at, symbol in symbols {
+    symbol.letter == letters[at] and symbol.starts_word == (at == 0)
+  }
+}
+
 fn as_word(letters: [Letter]) -> Message {
+  claim spells(result, letters)
+
   List.filled_by(letters.size, at => Symbol { letter: letters[at], starts_word: at == 0 })
 }
 

@@ -129,15 +129,42 @@ pub fn Record.common_mix_ups(self) -> List<(MixUp, Int)> {
 // The commonest mix-up that has only these letters. A learner can type any letter, so it may not be
 // the commonest of all.
 pub fn Record.commonest_mix_up_among(self, known: [Letter]) -> MixUp? {
+  claim if result is some(mix_up) {
+    mix_up.is_possible() and mix_up.is_among(known) and times_made(self, mix_up) >= 2
+  }
+
+  claim every other: MixUp {
+    if other.is_among(known) and times_made(self, other) >= 2 {
+      result is some(mix_up) and times_made(self, mix_up) >= times_made(self, other)
+    }
+  }
+
   @repeated_mix_ups().first_where(((mix_up, _)) => mix_up.is_among(known))?.0
 }
 
 // The repeated mix-ups of the latest copies, with how often each came. The commonest comes first,
 // and ties go alphabetically.
 fn Record.repeated_mix_ups(self) -> List<(MixUp, Int)> {
+  claim every counted in result { counted.0.is_possible() }
+  claim every counted in result { counted.1 == times_made(self, counted.0) and counted.1 >= 2 }
+  claim every mix_up: MixUp {
+    if times_made(self, mix_up) >= 2 {
+      any counted in result { counted.0 == mix_up }
+    }
+  }
+
+  claim every later in 0..result.size {
+    every earlier in 0..later { result[earlier].1 >= result[later].1 }
+  }
+
+  made = @mix_ups.flatten()
   var counts = Map<MixUp, Int>()
-  for made in @mix_ups {
-    for mix_up in made { counts.increment(mix_up) }
+  for done, mix_up in made {
+    invariant every wanted: MixUp {
+      (counts.get(wanted) else 0) == made[..done].count(other => other == wanted)
+    }
+
+    counts.increment(mix_up)
   }
 
   counts.retain((_, times) => times >= times_when_common)

@@ -49,3 +49,8 @@ pub spec fn is_as_weak(state: Record, letter: Letter, other: Letter) -> Bool {
   lead = wrong_tries(state, letter) - wrong_tries(state, other)
   lead > 0 or (lead == 0 and Int(letter) <= Int(other))
 }
+
+// How often it came in the latest copies.
+pub spec fn times_made(state: Record, mix_up: MixUp) -> Int {
+  state.mix_ups.flatten().count(other => other == mix_up)
+}

@@ -112,6 +112,9 @@ fn held_up_screen(edit app: App, scout: Scout?) {
 }
 
 fn copy_screen(edit app: App, edit scout: Scout?, kind: MessageKind, keys: [Keypress]) {
+  // A save after a drill could change the logbook, by writing a new --pause or --flash.
+  claim if kind is :drill { Scout.save never called }
+
   night_scene(app.playback, () => save_notice(scout))
   ui.label(" ")
   ui.with_size(height: :fixed(1), (columns, _) => {
