@@ -27,19 +27,28 @@ You start with E, T and A. A good copy earns a star. The second star shortens th
 
 | Screen | Keys |
 |-|-|
-| The chart | A letter blinks that letter. Enter sends a message, the arrows scroll, and Esc quits. |
+| The chart | A letter blinks that letter. Enter sends a message, Tab sends a drill, the arrows scroll, and Esc quits. |
 | Copying | Type the letters, with no spaces. Backspace erases, Enter checks the copy after the last flash, and Esc stops. |
 | Held up | After Ctrl-Z, or if the lamp is half a short flash late, the message doesn't count. Enter sends another, and Esc goes to the chart. |
-| Your copy | Enter goes on, Space blinks the message again with its letters, the arrows scroll, and Esc goes to the chart. |
+| Your copy | Enter goes on, Tab sends a drill, Space blinks the message again with its letters, the arrows scroll, and Esc goes to the chart. |
+
+## Drills
+A drill helps you to tell apart what you keep mixing up. Once you've made the same mix-up twice in your last 20 copies, the chart and your marked copy offer a drill of the commonest, as in `tab drill S/I`. They're counted and ordered as in the leader's report, below. Without `--scout`, it goes by that run's copies.
+
+Tab sends six words, drawn afresh each time. Each is one whole *side* of the mix-up, either what was sent or what you typed, and each side comes at least twice. So `TE as N` might give TE N N TE N TE.
+
+A drill is timed, copied and marked like any other message, but it's too easy to count. It changes no stars, letters, pause or record, its fumbles steer nothing, and nothing is saved. From its marks, Tab sends another. After a drill, whether marked or held up, Enter goes on with ordinary practice.
+
+You're only sent letters that you've been introduced to. So a mix-up is passed over if you typed a letter that you haven't reached, and Tab waits until a new letter has been blinked. When it isn't offered, it does nothing.
 
 ## Scouts and their logbooks
-`--scout NAME` practices as that scout. A name is 1 to 20 ASCII letters, digits or hyphens, begins with a letter, and may be typed in any case. Their logbook is saved as soon as a copy is marked or a new letter's blink ends. They come back to their letters, pause, stars, flash length and record, and to that blink if it's still owed. `--pause` and `--flash` replace their saved values, and `--letters` is only for a new scout.
+`--scout NAME` practices as that scout. A name is 1 to 20 ASCII letters, digits or hyphens, begins with a letter, and may be typed in any case. Their logbook is saved as soon as an ordinary copy is marked or a new letter's blink ends. They come back to their letters, pause, stars, flash length and record, and to that blink if it's still owed. `--pause` and `--flash` replace their saved values, and `--letters` is only for a new scout.
 
 Logbooks are kept in `--logbooks DIR`, or else in `.flashlight` in your home folder. Each scout has a `NAME.logbook` there, which is JSON, and an empty `NAME.lock`, which keeps them from practicing twice at once. A lock never needs clearing, and shouldn't be removed while its scout is practicing.
 
 If a save fails, practice goes on, and the screen says so until one succeeds. Quitting tries again, and exits 1 if that fails too. A logbook that's unreadable, cut short or has impossible values is refused, and left as it is. Refusals exit 2 for a bad name or option, and otherwise 1.
 
-Each letter that's sent in a marked copy is one *try*, which is wrong unless it's marked right. A letter is *weak* if three or more of its last ten tries were wrong, and the chart marks it with `!`. The weakest has the most wrong, and ties go to the one taught first. Every message has your newest letter and the weakest of the other weak ones. Once Z has its four stars, it need only have the weakest of all. That goes for practice without `--scout` too, within the run.
+Each letter that's sent in a marked copy, other than a drill, is one *try*, which is wrong unless it's marked right. A letter is *weak* if three or more of its last ten tries were wrong, and the chart marks it with `!`. The weakest has the most wrong, and ties go to the one taught first. Every ordinary message has your newest letter and the weakest of the other weak ones. Once Z has its four stars, it need only have the weakest of all. That goes for practice without `--scout` too, within the run.
 
 `--report` prints every scout, or with `--scout` just one. It changes nothing, and works while they practice.
 
@@ -66,7 +75,7 @@ The proofs cover every message, copy and speed, for calls that don't panic. They
 - Every long flash is scheduled for exactly three times a short one. The dark is one short flash inside a letter, your pause between letters, and 7/3 of that, to the millisecond, between words. No pause is under three short flashes, and a message that you copy is sent at your own speed and pause.
 - Wherever the lamp is drawn, it's lit just when the schedule has a flash, going by the time of its last tick. The wait that's worked out for the next tick ends just when the lamp is due to change. That the timer then fires, and the drawing itself, are only tested.
 - If a tick finds the lamp late to go on or off by half a short flash or more, the message is dropped, and changes no stars, letters or pause. A new letter's blink is dropped too. A tick that's less late drops nothing. Delay after the tick, as in a slow terminal, isn't measured.
-- The lamp only blinks letters that you've reached, and each message has the newest until you've learned them all. Whichever keys you press, no new message is sent between earning a letter and the end of its blink. That goes for the newest letter of a run that starts afresh with more than three, too, and for a blink that a logbook says is owed. The others that it starts with are taken as known.
+- The lamp only blinks letters that you've reached, and each ordinary message has the newest until you've learned them all. Whichever keys you press, no new message is sent between earning a letter and the end of its blink. That goes for the newest letter of a run that starts afresh with more than three, too, and for a blink that a logbook says is owed. The others that it starts with are taken as known.
 
 **Marking**
 - What's marked is the message that was sent, against the keys that you typed and didn't erase, at the times that they came. What each key on the keyboard does, and reading the clock, are only tested.
@@ -76,13 +85,19 @@ The proofs cover every message, copy and speed, for calls that don't panic. They
 - If your only mistake is to misread one letter, run two together or split one, then with any lag it's marked as that, in its own place, and all the rest is marked right. Whether a misread letter is called a miscount is only tested.
 
 **Moving on**
-- The score is the letters marked right, out of those sent plus any marked extra. During a run, your stars, letters and pause change only when a finished copy is checked, and then by that score, exactly as this page and NOTES.md say.
-- You only get a star, a letter or a shorter pause if your keys copy nine in ten of the letters, with at most two wrong keys for every nine right. A perfect copy always earns a star, until Z has its four.
+- The score is the letters marked right, out of those sent plus any marked extra. During a run, your stars, letters and pause change only when a finished copy of an ordinary message is checked, and then by that score, exactly as this page and NOTES.md say.
+- You only get a star, a letter or a shorter pause if your keys copy nine in ten of the letters, with at most two wrong keys for every nine right. A perfect copy of an ordinary message always earns a star, until Z has its four.
 - Letters come one at a time, and are never taken away. Nor are stars, except that four become a letter.
 
 **Weak letters**
-- Your record changes only when a finished copy is checked. That counts one copy, and one try for each letter sent, which is wrong unless it's marked right. Each letter keeps its last ten.
-- The weak letters are just those with three or more wrong, and are put in order of weakness. Every message has the weakest, leaving out the newest until Z has its four stars. Drawing and printing them is only tested.
+- Your record changes only when a finished copy of an ordinary message is checked. That counts one copy, and one try for each letter sent, which is wrong unless it's marked right. Each letter keeps its last ten.
+- The weak letters are just those with three or more wrong, and are put in order of weakness. Every ordinary message has the weakest, leaving out the newest until Z has its four stars. Drawing and printing them is only tested.
+
+**Drills**
+- However you copy a drill, your stars, letters, pause, record and last fumbles stay as they were, and checking it starts no save.
+- A drill is timed and marked by the rules above, under The lamp and Marking.
+- There's a mix-up to drill just when no blink is owed, and your record has one at least twice whose letters you've all reached. No other such mix-up is commoner than the one that's drilled. Recording mix-ups, and breaking ties, are only tested.
+- A drill is six words, each one whole side, with each side at least twice. That they vary, and the offer of Tab, are only tested.
 
 **Logbooks**
 - A run's logbook has its letters, pause, stars, flash length, record and any blink that's owed. Its JSON always reads back the same, and is never refused as impossible. A run that starts from a logbook has all of that, and `--pause` and `--flash` change no letters, stars, record or owed blink.
@@ -91,7 +106,7 @@ The proofs cover every message, copy and speed, for calls that don't panic. They
 
 ## What's only tested
 - Mix-ups are tested by examples, and against a plain count over drawn copies. The report's lines, names, and the refusal of damaged logbooks are tested by examples.
-- Saving, coming back, locks and failed saves are tested by running the whole program on a simulated machine, with two scouts at once. A save is tried with a kill, a power cut and a failing disk at each of its steps.
+- Saving, coming back, locks, failed saves and a logbook's bytes after a drill are tested by running the whole program on a simulated machine, with two scouts at once. A save is tried with a kill, a power cut and a failing disk at each of its steps.
 - The code for each letter, and the flashes that are named as lost, added or misjudged, are tested for every letter and pair of letters.
 - The words that explain a mistake are tested by making one known mistake of each kind in drawn messages, at a steady lag, and for every two letters that make a third. A miss and one other mistake are tested in the same way, to see that what's copied after the miss is marked right, though the halves of a double letter may be mixed up. With three mistakes or more that isn't always so. Drawn learners who keep up, and make any number of mistakes, are tested to be marked right on just the letters that they copied, unless fewer mistakes explain their keys. Choosing the likeliest explanation for several mistakes is only tested by examples.
 - Ctrl-Z, the screens, the keys and the options are tested by examples and random keys. Each flash and dark on the screen is timed on a simulated clock, for drawn messages and speeds. test/run.py types into the built program, stalls it and kills it.
