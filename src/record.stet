@@ -157,14 +157,23 @@ fn Record.repeated_mix_ups(self) -> List<(MixUp, Int)> {
     every earlier in 0..later { result[earlier].1 >= result[later].1 }
   }
 
-  made = @mix_ups.flatten()
   var counts = Map<MixUp, Int>()
-  for done, mix_up in made {
+  for at, made in @mix_ups {
     invariant every wanted: MixUp {
-      (counts.get(wanted) else 0) == made[..done].count(other => other == wanted)
+      (counts.get(wanted) else 0) == times_in(@mix_ups[..at], wanted)
     }
 
-    counts.increment(mix_up)
+    // No list has over 2^56 items, so no count reaches the limit at which `increment` stops.
+    invariant every wanted: MixUp { times_in(@mix_ups[..at], wanted) <= at * (1 << 56) }
+
+    for done, mix_up in made {
+      invariant every wanted: MixUp {
+        (counts.get(wanted) else 0)
+          == times_in(@mix_ups[..at], wanted) + made[..done].count(other => other == wanted)
+      }
+
+      counts.increment(mix_up)
+    }
   }
 
   counts.retain((_, times) => times >= times_when_common)

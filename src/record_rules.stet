@@ -51,6 +51,8 @@ pub spec fn is_as_weak(state: Record, letter: Letter, other: Letter) -> Bool {
 }
 
 // How often it came in the latest copies.
-pub spec fn times_made(state: Record, mix_up: MixUp) -> Int {
-  state.mix_ups.flatten().count(other => other == mix_up)
+pub spec fn times_made(state: Record, mix_up: MixUp) -> Int { times_in(state.mix_ups, mix_up) }
+
+spec fn times_in(copies: [List<MixUp>], mix_up: MixUp) -> Int {
+  copies.sum(made => made.count(other => other == mix_up))
 }
