@@ -69,40 +69,51 @@ If the best prompt reading has no more mistakes than the other, it's the one tha
 With several mistakes, the marking is a guess, and may blame the wrong letter. One mistake is preferred to two, so S for I E is run together once E has begun. Only two letters are ever said to have run together, never three.
 
 ## What's proved
-The proofs cover every message, copy and speed, for calls that don't panic. They take the table of each letter's flashes as given. The longer rules are in src/*_rules.stet.
+The proofs cover every message, copy and speed, unless a check fails as the program runs (see the last section). They take the table of each letter's flashes as given. What each key does, what the screen shows, and the clock and its timers are only tested. The longer rules are in src/*_rules.stet.
 
 **The lamp**
-- Every long flash is scheduled for exactly three times a short one. The dark is one short flash inside a letter, your pause between letters, and 7/3 of that, to the millisecond, between words. No pause is under three short flashes, and a message that you copy is sent at your own speed and pause.
-- Wherever the lamp is drawn, it's lit just when the schedule has a flash, going by the time of its last tick. The wait that's worked out for the next tick ends just when the lamp is due to change. That the timer then fires, and the drawing itself, are only tested.
-- If a tick finds the lamp late to go on or off by half a short flash or more, the message is dropped, and changes no stars, letters or pause. A new letter's blink is dropped too. A tick that's less late drops nothing. Delay after the tick, as in a slow terminal, isn't measured.
-- The lamp only blinks letters that you've reached, and each ordinary message has the newest until you've learned them all. Whichever keys you press, no new message is sent between earning a letter and the end of its blink. That goes for the newest letter of a run that starts afresh with more than three, too, and for a blink that a logbook says is owed. The others that it starts with are taken as known.
+- Every long flash is scheduled for exactly three times a short one. The dark is one short flash inside a letter, your pause between letters, and 7/3 of your pause between words, to the millisecond.
+- A message that you copy is sent at your own speed and pause. No pause is under three short flashes.
+- Each time the program updates the lamp, it's lit just when the schedule has a flash. The next update is set for the moment when the lamp is due to change.
+- If an update is late by half a short flash or more, the message is dropped and doesn't count. A new letter's blink is dropped too. An update that's less late drops nothing. Delay in the terminal itself, as over a slow link, isn't noticed.
+- The lamp only blinks letters that you've reached. Each ordinary message has the newest, until Z has its four stars.
+- When you earn a letter, no new message is sent until it has been blinked to its end. That also goes for a blink that your logbook says is owed, and for the newest letter if you start afresh with more than three. The other letters that you start with are taken as known.
 
 **Marking**
-- What's marked is the message that was sent, against the keys that you typed and didn't erase, at the times that they came. What each key on the keyboard does, and reading the clock, are only tested.
+- What's marked is the message that was sent, against the keys that you typed and didn't erase, at the times that they came.
 - Every letter and key gets exactly one mark. A letter is only marked right if you typed it, and not before it began. Two are only marked as run together if your key is their flashes joined.
 - You're marked by a best prompt reading, unless the reading at any lag has fewer mistakes. Then as many letters are marked right as any way of lining up the copy could give. How ties are broken is only tested.
-- With any lag, a perfect copy is all right. If you miss one letter and copy the rest, every key is marked right, and so is every letter after the missed one.
+- With any lag, a perfect copy is all right.
+- If your only mistake is to miss one letter, then with any lag every key is marked right, and so is every letter after the missed one. With several mistakes, a letter that you copied correctly can be marked wrong.
 - If your only mistake is to misread one letter, run two together or split one, then with any lag it's marked as that, in its own place, and all the rest is marked right. Whether a misread letter is called a miscount is only tested.
 
 **Moving on**
-- The score is the letters marked right, out of those sent plus any marked extra. During a run, your stars, letters and pause change only when a finished copy of an ordinary message is checked, and then by that score, exactly as this page and NOTES.md say.
-- You only get a star, a letter or a shorter pause if your keys copy nine in ten of the letters, with at most two wrong keys for every nine right. A perfect copy of an ordinary message always earns a star, until Z has its four.
-- Letters come one at a time, and are never taken away. Nor are stars, except that four become a letter.
+- The score is the letters marked right, out of those sent plus any keys marked extra. During a run, your stars, letters and pause change only when a finished copy of an ordinary message is checked.
+- A score of nine in ten, with every one of the newest letter right, earns a star until Z has its four. So a perfect copy does too. The second star shortens the pause, and the fourth brings the next letter.
+- Once Z has its four stars, nine in ten shortens the pause. Under six in ten always lengthens it. It moves by one short flash, and stays between 3 and 12.
+- Typing everything doesn't pay. You only earn a star, a letter or a shorter pause if your keys copy nine in ten of the letters, with at most two wrong keys for every nine right.
+- Letters come one at a time, and none is taken away during a run. Nor are stars, except that four become a letter.
 
 **Weak letters**
-- Your record changes only when a finished copy of an ordinary message is checked. That counts one copy, and one try for each letter sent, which is wrong unless it's marked right. Each letter keeps its last ten.
-- The weak letters are just those with three or more wrong, and are put in order of weakness. Every ordinary message has the weakest, leaving out the newest until Z has its four stars. Drawing and printing them is only tested.
+- Your record changes only when a finished copy of an ordinary message is checked. That counts one copy, and one try for each letter sent, which is wrong unless it's marked right. Each letter keeps its last ten tries.
+- The weak letters are just those with three or more of those tries wrong, and are put in order of weakness.
+- Every ordinary message has the weakest of the weak letters other than the newest. Once Z has its four stars, it has the weakest of all.
 
 **Drills**
-- However you copy a drill, your stars, letters, pause, record and last fumbles stay as they were, and checking it starts no save.
+- However you copy a drill, the run's stars, letters, pause, record and last fumbles stay as they were. That your saved logbook is left alone too is only tested.
 - A drill is timed and marked by the rules above, under The lamp and Marking.
-- There's a mix-up to drill just when no blink is owed, and your record has one at least twice whose letters you've all reached. No other such mix-up is commoner than the one that's drilled. Recording mix-ups, and breaking ties, are only tested.
-- A drill is six words, each one whole side, with each side at least twice. That they vary, and the offer of Tab, are only tested.
+- A mix-up can be drilled if your record has it at least twice, you've reached all of its letters, and no blink is owed. The drill is of the commonest of those. Recording mix-ups, keeping them for 20 copies and breaking ties are only tested.
+- A drill is six words, each one whole side, with each side at least twice. That drills vary is only tested.
 
 **Logbooks**
-- A run's logbook has its letters, pause, stars, flash length, record and any blink that's owed. Its JSON always reads back the same, and is never refused as impossible. A run that starts from a logbook has all of that, and `--pause` and `--flash` change no letters, stars, record or owed blink.
-- Only a scout's save writes a logbook. It writes all of it, in one atomic and durable save, under the name that they started with. No two names have the same file name. A save is noted as failed just when it did fail. When saves happen, and finding the file again, are only tested.
+
+That you come back to what you earned, and that one scout's practice never changes another's logbook, are only tested from start to finish. These parts are proved:
+- A logbook made from a run has its letters, pause, stars, flash length, record and any blink that's owed. So does a run made from a logbook. `--pause` and `--flash` change no letters, stars, record or owed blink.
+- A logbook's JSON always reads back the same, and is never refused as impossible.
+- A save writes the whole logbook that it's given, all at once and through to the disk. It's noted as failed just when it did fail.
 - The report only reads files.
+
+The proofs don't cover when saves happen, which logbook a save is given, which file it goes to, loading that file in the next run, or the lock.
 
 ## What's only tested
 - Mix-ups are tested by examples, and against a plain count over drawn copies. The report's lines, names, and the refusal of damaged logbooks are tested by examples.
@@ -112,4 +123,4 @@ The proofs cover every message, copy and speed, for calls that don't panic. They
 - Ctrl-Z, the screens, the keys and the options are tested by examples and random keys. Each flash and dark on the screen is timed on a simulated clock, for drawn messages and speeds. test/run.py types into the built program, stalls it and kills it.
 
 ## What's checked as it runs
-The options' ranges are checked at the start, and a logbook's values as it's read. Damage that leaves them all possible isn't noticed. Indexes and arithmetic that the compiler can't show to be safe are checked each time, as is that a score's fumbled letters are ones that you know. If one of those failed, that key or tick would be undone.
+The options' ranges are checked at the start, and a logbook's values as it's read. Damage that leaves them all possible isn't noticed. Indexes and arithmetic that the compiler can't show to be safe are checked each time, as is that a score's fumbled letters are ones that you know. If one of those failed, that key or update of the lamp would be undone.
