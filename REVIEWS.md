@@ -18,3 +18,21 @@ I saw each of these in the built program. In 1 and 2, the short flash is 250 ms,
 - **The screen:** 40 by 14 with the longest name, every letter weak and a failed save. Also scrolling, resizing from 1 by 1 to 300 by 100 during a drill, capitals, other keys and pasted text. Ctrl-Z, SIGTSTP and SIGSTOP in a flash each held the message up.
 - **Logbooks:** ones that were cut short, empty, doubled or deeply nested, or had a repeated, unknown or impossible field. Also a link, a folder or a pipe in a logbook's place, a linked folder, odd names and folders, no HOME, the same scout twice, and a kill after a new letter's blink.
 - **What's called proved:** I read each sentence against its claims. In a scratch copy, every claim still held with five slips planted at once: scouts sharing a file, a lock that empties the logbook, a run that ignores its saved logbook, a copy that saves a blank one, and a save at a drill's marks. The real code has none of them, but README.md shouldn't suggest that the proofs rule them out.
+
+## 2027-01-07, at f790c7f (a second look)
+I looked where the review above didn't, and found two bugs. Both are rare. Its five questions are still open, and I have none to add.
+
+### Bugs
+1. **If the program stalls just as the lamp changes, the message still counts.** Run `--scout ann --pause 3` at 80 by 24, and press Enter. As the first short flash is due to end, 1250 ms later, send SIGSTOP 0.1 to 0.2 ms after the process wakes (poll for its state to turn to running). Send SIGCONT 500 ms later.
+   - **The right answer** is the held-up notice, with nothing counted. The lamp was late by two short flashes, and rule 7 of NOTES.md allows under half of one, for any change, on or off. This isn't question 3 above, since the terminal was keeping up and the program itself was late.
+   - **What it did:** the message was EA EE TA EE. The E was lit for 752 ms, with 250 ms of dark after it, so the lamp showed a clean K. I typed what it showed, and got `Missed: you typed nothing for E` and `Miscounted: you read A as K, but K's first flash (long) never came`. I lost the star, and the copy and `A as K` were saved in the logbook.
+   - **Likewise,** a stall of 300 ms as the lamp came on left an E lit for under 1 ms, and that message counted. With `--letters 4`, a stall of 2 s as N's blink ended lit its short flash for 2252 ms, and N was taken as introduced, 15 times out of 15.
+   - **How likely:** I had to aim the stall. One that began 50 ms before the change was caught, for a message and for a blink. It didn't come up by chance in 35 messages on a core shared with three busy loops.
+2. **The carry-on line names the wrong folder if the folder's name isn't UTF-8.** Run `--scout ann --letters 5 --logbooks $'caf\xe9'`, which is café in Latin-1. Watch the new letter's blink, and quit. The line should give that folder, so that Ann comes back to five letters. It has the bytes F4 8F BB A9 in place of E9. Following it makes a second folder, and starts Ann again at three letters, with no warning. Her logbook is still in the first folder.
+
+### What I tried
+- **The whole alphabet,** in the built program, with a learner who reads the lamp off the screen: 127 copies from three letters to past Z's fourth star, with misreads, splits, 11 drills and 7 kills. After each copy, the score, the leader's report and the drill on offer matched a separate model. Every message had the letters that it should, and every new letter was blinked and saved.
+- **Marking random pairs,** through a scratch caller: every such message that a beginner can get, with a miss and one more miss, misread, split or extra key among E, T and A. That's 7.8 million copies, at three lags and a word at a time. No correct letter after the miss was marked wrong, leaving double letters aside.
+- **The lamp's timing** under floods of keys, mouse reports and pasted text, and with Ctrl-S. It kept time, or held the message up.
+- **The terminal:** closing it during a message, Ctrl-Z in a real shell after the last flash and in a replay, NO_COLOR and four values of TERM. Also function, keypad, Alt and accented keys while copying, and scrolling one marked copy before getting the next.
+- **Folders:** nested and relative ones, names with quotes, commas or a newline, a HOME that's empty, relative or missing, and a default folder that's a link.
