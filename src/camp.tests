@@ -1,5 +1,6 @@
 // These tests run the real main on a simulated machine, which has a disk and any number of
 // terminals.
+import io
 import json
 import sim
 import extra/tui
@@ -309,5 +310,92 @@ test "whatever fails during a save, the logbook opens with the last good save, a
       or (lines == "BO: letters 3, pause 6, stars 1, copies 1\n" and not seems_saved)
     expect Tent.new("--scout bo").quit() == "flashlight --scout BO"
     expect read_file("/camp/.flashlight/ANN.logbook") == saved
+  })
+}
+
+const anns_file = "/camp/.flashlight/ANN.logbook"
+const changed_notice = "Your logbook wasn't saved: it changed while you were practicing"
+
+fn anns_logbook() -> Text {
+  json.encode(copies.logbook_after(7, copies.by_ann_with_star()))
+}
+
+fn logbook_of_twenty() -> Text { json.encode(copies.logbook_after(20, [])) }
+
+fn ann_practicing() -> Tent {
+  write_file(anns_file, anns_logbook())
+  expect report().starts_with("ANN: letters 7, pause 7, stars 1, copies 4\n")
+  Tent.new("--scout ann")
+}
+
+test "a logbook that's put in during practice is left as it is, even a damaged one" {
+  put_in = each(logbook_of_twenty(), "\{")
+  at_camp(() => {
+    var ann = ann_practicing()
+    write_file(anns_file, put_in)
+    ann.copy_perfectly()
+    expect read_file(anns_file) == put_in
+    expect ann.sees("★ ★ ☆ ☆") and ann.sees(changed_notice)
+
+    _ = ann.quit(1)
+    expect ann.sees("flashlight: ANN's logbook wasn't saved: it changed while you were practicing")
+    expect read_file(anns_file) == put_in
+  })
+}
+
+test "saving goes on once the old logbook is put back, or the other is removed" {
+  is_removed = each(false, true)
+  at_camp(() => {
+    var ann = ann_practicing()
+    write_file(anns_file, logbook_of_twenty())
+    ann.copy_perfectly()
+    expect ann.sees(changed_notice)
+
+    if is_removed {
+      scenarios.remove_file(anns_file)
+    } else {
+      write_file(anns_file, anns_logbook())
+    }
+
+    ann.copy_perfectly()
+    expect not ann.sees("saved")
+    expect report().starts_with("ANN: letters 7, pause 6, stars 3, copies 6\n")
+    _ = ann.quit(0)
+  })
+}
+
+// Replaces the folder with a copy of it, whose lock nobody holds, and starts another Ann there.
+fn second_ann() -> Tent {
+  scenarios.main_host().run_function(() => io.rename("/camp/.flashlight", "/camp/old"))
+  for file in ["ANN.logbook", "ANN.lock"] {
+    write_file("/camp/.flashlight/{file}", read_file("/camp/old/{file}") else panic("it's missing"))
+  }
+
+  Tent.new("--scout ann")
+}
+
+test "a run doesn't overwrite what a second one saved in a copy of the folder" {
+  at_camp(() => {
+    var first = ann_practicing(), second = second_ann()
+    for _ in 0..2 { second.copy_perfectly() }
+    first.copy_perfectly()
+    expect report().starts_with("ANN: letters 7, pause 6, stars 3, copies 6\n")
+    expect first.sees(changed_notice)
+
+    second.copy_perfectly()
+    expect report().starts_with("ANN: letters 8, pause 6, stars 0, copies 7\n")
+  })
+}
+
+test "a new scout doesn't overwrite a logbook that's put in, and carries on with it" {
+  at_camp(() => {
+    var cy = Tent.new("--scout cy")
+    message = cy.read_message()
+    write_file("/camp/.flashlight/CY.logbook", logbook_of_twenty())
+    cy.press("{message}\r")
+    expect cy.sees(changed_notice) and cy.quit(1) == "flashlight --scout CY"
+
+    cy = Tent.new("--scout CY")
+    expect cy.sees("20 letters")
   })
 }
