@@ -399,3 +399,68 @@ test "a new scout doesn't overwrite a logbook that's put in, and carries on with
     expect cy.sees("20 letters")
   })
 }
+
+// Has an empty copy checked, which is the quickest way to a save. The disk fails after this many
+// calls, if there are that many.
+fn Tent.save(edit self, failing_call: Int? = none) {
+  @press("\r")
+  wait(2m)
+  disk_fails_after(failing_call)
+  @press("\r")
+  disk_fails_after(none)
+  expect @sees("You copied 0")
+}
+
+fn disk_fails_after(calls: Int?) {
+  scenarios.main_host().edit_disk(disk => {
+    disk.failing_calls = if calls is some(count) { [count] } else { [] }
+  })
+}
+
+// A save makes fewer calls to the disk than this.
+const calls_in_a_save = 64
+
+type DiskCall = Int where 0 <= it < calls_in_a_save
+
+type Step =
+  | save
+  | save_on_failing_disk(DiskCall)
+  | put_in(List<u8>)
+  | put_back(age: u8)  // One of the logbooks that have been there.
+  | remove
+
+test "whatever is done to a logbook, a run replaces just what it last read or wrote" (
+  is_returning: Bool,
+  steps: List<Step>,
+) {
+  set_time_limit(120s)
+  at_camp(() => {
+    // These aren't the bytes that the program would write for the same logbook.
+    if is_returning { write_file(anns_file, "{anns_logbook()}\n") }
+    var ann = Tent.new("--scout ann --flash 50"), own = scenarios.read_file_bytes(anns_file)
+    var versions: List<List<u8>> = [own else []]
+    for step in steps.first_items(6) + [Step.save] {
+      before = scenarios.read_file_bytes(anns_file)
+      match step {
+        :save => ann.save()
+        :save_on_failing_disk(call) => ann.save(call)
+        :put_in(bytes) => write_file(anns_file, bytes)
+        :put_back(age) => write_file(anns_file, versions[versions.size - 1 - age % versions.size])
+        :remove => if before is not none { scenarios.remove_file(anns_file) }
+      }
+
+      after = scenarios.read_file_bytes(anns_file)
+      if after is some(bytes) { versions.push_unique(bytes) }
+      if step is not :save | :save_on_failing_disk(_) { continue }
+
+      if before is not none and before != own {
+        expect after == before
+          and ann.sees(if step is :save { changed_notice } else { "wasn't saved" })
+      } else {
+        expect not ann.sees(changed_notice)
+        if step is :save { expect after != before and not ann.sees("saved") }
+        if after != before { own = after }
+      }
+    }
+  })
+}
