@@ -19,6 +19,7 @@ The drill's ticket clashes with rule 2 in two places. A drill is a message, so t
 11. One scout's practice never changes another's logbook.
 12. However well or badly I copy a drill, my stars, letters, pause and record stay as they were.
 13. A drill is timed and marked by the same rules as any message.
+14. My practice never overwrites a logbook that something else changed before my save began.
 
 ## Other rules
 - Letters are taught in the order E T A N I M S O R H D U C L P G W K F B Y V J X Q Z. There are no digits or punctuation.
@@ -31,7 +32,8 @@ The drill's ticket clashes with rule 2 in two places. A drill is a message, so t
 - Once Z has its four stars, each good copy shortens the pause.
 - Without `--scout`, the options that are printed at the end don't include stars, so a new run starts with none. Its chart marks weak letters too, and `--logbooks` does nothing.
 - A scout's run makes the folder and an empty lock file as it starts, even if it saves nothing. If it can't, it's refused, since it couldn't keep a second run out.
-- A logbook that's a symbolic link is refused as unreadable. Its folder may be one.
+- A logbook that's a symbolic link is refused as unreadable. Its folder may be one. A link, a folder or a pipe that takes a logbook's place during practice counts as a change.
+- A new scout's carry-on line leaves out their options if they have a logbook when they quit, whoever put it there.
 - Ctrl-C and signals such as SIGTERM also try a failed save again.
 - `--report` refuses `--letters`, `--pause` and `--flash`. It ignores files that aren't named like a logbook.
 - Between two prompt readings that are as good, or two at any lag with as many letters right, the likelier mistakes win, going by the flashes and by the learner's usual lag in that reading.

@@ -48,6 +48,8 @@ Logbooks are kept in `--logbooks DIR`, or else in `.flashlight` in your home fol
 
 If a save fails, practice goes on, and the screen says so until one succeeds. Quitting tries again, and exits 1 if that fails too. A logbook that's unreadable, cut short or has impossible values is refused, and left as it is. Refusals exit 2 for a bad name or option, and otherwise 1.
 
+A save only replaces a logbook whose bytes are what this run last read or wrote there. Any other is left as it is, even a damaged one, and the save fails with `it changed while you were practicing`. Nothing is merged. To keep the logbook that was put in, quit and start again. To keep this run's practice, put the old logbook back or remove the new one, since a missing logbook is written afresh. A run's own failed save never counts as a change. A change in the very instant of a save may be missed.
+
 Each letter that's sent in a marked copy, other than a drill, is one *try*, which is wrong unless it's marked right. A letter is *weak* if three or more of its last ten tries were wrong, and the chart marks it with `!`. The weakest has the most wrong, and ties go to the one taught first. Every ordinary message has your newest letter and the weakest of the other weak ones. Once Z has its four stars, it need only have the weakest of all. That goes for practice without `--scout` too, within the run.
 
 `--report` prints every scout, or with `--scout` just one. It changes nothing, and works while they practice.
@@ -111,13 +113,14 @@ That you come back to what you earned, and that one scout's practice never chang
 - A logbook made from a run has its letters, pause, stars, flash length, record and any blink that's owed. So does a run made from a logbook. `--pause` and `--flash` change no letters, stars, record or owed blink.
 - A logbook's JSON always reads back the same, and is never refused as impossible.
 - A save writes the whole logbook that it's given, all at once and through to the disk. It's noted as failed just when it did fail.
+- A save only asks for a file to be replaced if it still has bytes that the run knows as its own. It adds none to those but the ones that it tried to write, and after a save that succeeds they're the only ones. Telling whether a failed save took effect is only tested.
 - The report only reads files.
 
 The proofs don't cover when saves happen, which logbook a save is given, which file it goes to, loading that file in the next run, or the lock.
 
 ## What's only tested
 - Mix-ups are tested by examples, and against a plain count over drawn copies. The report's lines, names, and the refusal of damaged logbooks are tested by examples.
-- Saving, coming back, locks, failed saves and a logbook's bytes after a drill are tested by running the whole program on a simulated machine, with two scouts at once. A save is tried with a kill, a power cut and a failing disk at each of its steps.
+- Saving, coming back, locks, failed saves and a logbook's bytes after a drill are tested by running the whole program on a simulated machine, with two scouts at once. A save is tried with a kill, a power cut and a failing disk at each of its steps. Logbooks are put in, put back and removed in drawn orders, between saves that may fail, and two runs save one logbook at the same time.
 - The code for each letter, and the flashes that are named as lost, added or misjudged, are tested for every letter and pair of letters.
 - The words that explain a mistake are tested by making one known mistake of each kind in drawn messages, at a steady lag, and for every two letters that make a third. A miss and one other mistake are tested in the same way, to see that what's copied after the miss is marked right, though the halves of a double letter may be mixed up. With three mistakes or more that isn't always so. Drawn learners who keep up, and make any number of mistakes, are tested to be marked right on just the letters that they copied, unless fewer mistakes explain their keys. Choosing the likeliest explanation for several mistakes is only tested by examples.
 - Ctrl-Z, the screens, the keys and the options are tested by examples and random keys. Each flash and dark on the screen is timed on a simulated clock, for drawn messages and speeds. test/run.py types into the built program, stalls it and kills it.

@@ -464,3 +464,68 @@ test "whatever is done to a logbook, a run replaces just what it last read or wr
     }
   })
 }
+
+test "whichever step of a save fails, the next copy is saved" {
+  set_time_limit(120s)
+  call: DiskCall = each(0..calls_in_a_save)
+  at_camp(() => {
+    var ann = ann_practicing()
+    message = ann.read_message()
+    disk_fails_after(call)
+    ann.press("{message}\r")
+    if call == 0 { expect ann.sees("wasn't saved") }
+    if call == calls_in_a_save - 1 { expect not ann.sees("saved") }
+
+    disk_fails_after(none)
+    ann.copy_perfectly()
+    expect not ann.sees("saved")
+    expect report().starts_with("ANN: letters 7, pause 6, stars 3, copies 6\n")
+  })
+}
+
+test "whichever step of a save fails, quitting saves it through to the disk" {
+  set_time_limit(120s)
+  call: DiskCall = each(0..calls_in_a_save)
+  at_camp(() => {
+    var ann = ann_practicing()
+    ann.save(call)
+    _ = ann.quit(0)
+    scenarios.power_loss()
+    expect report().starts_with("ANN: letters 7, pause 8, stars 1, copies 5\n")
+  })
+}
+
+test "whichever step of a save fails, the old logbook is only replaced if it never left" {
+  set_time_limit(120s)
+  call: DiskCall = each(0..calls_in_a_save)
+  at_camp(() => {
+    var ann = ann_practicing()
+    ann.save(call)
+    was_replaced = read_file(anns_file) != anns_logbook()
+    write_file(anns_file, anns_logbook())
+    ann.save()
+    expect (read_file(anns_file) == anns_logbook()) == was_replaced
+  })
+}
+
+test "of two runs that save one logbook at the same time, one is saved and the other is told" {
+  at_camp(() => {
+    var first = ann_practicing(), second = second_ann()
+    first.press(first.read_message())
+    _ = second.read_message()
+    scenarios.set_disk_fault(:slow(1s))
+    first.process.type_text("\r")
+    second.process.type_text("\r")
+    wait(1m)
+    expect first.sees(changed_notice) != second.sees(changed_notice)
+    expect report().contains("stars 2") == second.sees(changed_notice)
+  })
+}
+
+test "a new scout who's given a logbook, and saves nothing, carries on with it" {
+  at_camp(() => {
+    cy = Tent.new("--scout cy")
+    write_file("/camp/.flashlight/CY.logbook", logbook_of_twenty())
+    expect cy.quit() == "flashlight --scout CY"
+  })
+}

@@ -1,4 +1,5 @@
 // The folder of logbooks. Each scout has NAME.logbook there, and an empty NAME.lock.
+import file_changes { Snapshot }
 import io
 import json
 import ./logbook { Logbook }
@@ -50,32 +51,78 @@ pub fn lock(folder: Path, name: Name) -> io.Lock {
   }
 }
 
+// A logbook, and the bytes that it was read from.
+pub data Saved { book: Logbook, bytes: List<u8> }
+
 // Returns none if the scout has never been saved. This needs no lock, since a save is atomic.
-pub fn read(folder: Path, name: Name) -> Logbook? {
+pub fn read(folder: Path, name: Name) -> Saved? {
   claim never uses files except [files.read]
 
-  // Like a save, this refuses a link, which could lead to another scout's logbook or to nothing.
-  saved = (io.Folder.open_to_read(folder).read(name.file())) catch e {
-    if e.reason is :missing { return none }
-    fail Refusal.unreadable(e)
-  }
+  found = read_bytes(folder, name) catch e { fail Refusal.unreadable(e) }
+  bytes = try found
+  book = json.decode_saved<Logbook>(bytes) catch e { fail Refusal.damaged(e) }
+  Saved { book, bytes }
+}
 
-  json.decode_saved<Logbook>(saved) catch e { fail Refusal.damaged(e) }
+// Like a save, this refuses a link, which could lead to another scout's logbook or to nothing.
+fn read_bytes(folder: Path, name: Name) -> List<u8>? {
+  (io.Folder.open_to_read(folder).read(name.file())) catch io.Error { reason: :missing, .. } {
+    return none
+  }
 }
 
 fn path_of(folder: Path, name: Name) -> Path { "{folder}/{name.file()}" }
 
-pub fn save(folder: Path, name: Name, book: Logbook) {
+// Whether a file can be seen in the place of this scout's logbook, whoever put it there.
+pub fn is_there(folder: Path, name: Name) -> Bool {
+  details = io.stat(path_of(folder, name)) catch _ { return false }
+  details?.kind is some(:file)
+}
+
+// `own` has the bytes that this run last read or wrote there, if any. It has more than one entry
+// only when there's no telling whether a failed save took effect. Anything else in the logbook's
+// place is left alone, and the save fails with `:changed`.
+pub fn save(folder: Path, name: Name, book: Logbook, edit own: List<List<u8>>) {
   // The whole logbook goes to this scout's file, in one atomic and durable save.
-  claim never uses files except [io.make_folders, io.save]
-  claim before io.save(path, contents, is_durable) {
-    path.bytes == path_of(folder, name).bytes and contents == json.encode(book).bytes and is_durable
+  claim never uses files except [files.read, io.make_folders, Snapshot.replace_if_unchanged]
+  claim before Snapshot.replace_if_unchanged(_, path, contents, _) {
+    path.bytes == path_of(folder, name).bytes and contents == json.encode(book).bytes
   }
 
-  claim if succeeds { io.save returned _ }
+  claim if succeeds { Snapshot.replace_if_unchanged returned _ }
+
+  // It only replaces what's the run's own, and never takes another's bytes for its own.
+  claim before Snapshot.replace_if_unchanged(replaced, _, _, _) {
+    if replaced.bytes is some(bytes) { (old own).has(bytes) }
+  }
+
+  claim every bytes in own { (old own).has(bytes) or bytes == json.encode(book).bytes }
+  claim if succeeds { own is [only] and only == json.encode(book).bytes }
 
   io.make_folders(folder)
-  io.save(path_of(folder, name), json.encode(book))
+  path = path_of(folder, name)
+  found = read_bytes(folder, name) catch e {
+    fail if e.reason is :link | :is_folder | :not_file { io.error(path, :changed) } else { e }
+  }
+
+  if found is some(bytes) {
+    if not own.has(bytes) { fail io.error(path, :changed) }
+    own = [bytes]
+  }
+
+  contents = json.encode(book).into_bytes()
+  Snapshot { bytes: found }.replace_if_unchanged(path, contents) catch e {
+    // A save can fail after the new logbook is in place.
+    left = read_bytes(folder, name) catch _ {
+      own.push(contents)
+      fail e
+    }
+
+    if left == contents { own = [contents] }
+    fail e
+  }
+
+  own = [contents]
 }
 
 // The scouts who have a logbook, in order of name.

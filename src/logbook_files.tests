@@ -5,6 +5,12 @@ with Fs, Disk, FileInfo, FileControl = FakeDisk.new()
 
 fn named(text: Str) -> Name { Name.read(text) else panic("not a name") }
 
+// Saves as a run that has read and written nothing.
+fn save_new(folder: Path, name: Name, book: Logbook) {
+  var own = List<List<u8>>()
+  save(folder, name, book, edit own)
+}
+
 fn shown(text: Str) -> Text? { Name.read(text)?.capitals }
 
 test shown {
@@ -25,8 +31,9 @@ test "a logbook is found under its scout's name in any case, and under no other"
   book = Logbook.blank(7, 6, 200)
   expect read("camp/books", named("ann")) is none
 
-  save("camp/books", named("ann"), book)
-  expect read("camp/books", named("Ann")) == book and read("camp/books", named("anne")) is none
+  save_new("camp/books", named("ann"), book)
+  expect read("camp/books", named("Ann"))?.book == book
+    and read("camp/books", named("anne")) is none
 }
 
 test "a logbook that's empty or can't be read isn't taken for a new scout's" {
@@ -39,19 +46,35 @@ test "a logbook that's empty or can't be read isn't taken for a new scout's" {
 
 test "a logbook that's a link is neither read nor saved through" {
   book = Logbook.blank(7, 6, 200)
-  save("books", named("ann"), book)
+  save_new("books", named("ann"), book)
   file_details.make_symlink(each("ANN.logbook", "nothing"), "books/BO.logbook")
   expect read("books", named("bo")) fails :unreadable(_)
-  expect save("books", named("bo"), Logbook.blank(3, 12, 250)) fails io.Error { .. }
-  expect read("books", named("ann")) == book
+  expect save_new("books", named("bo"), Logbook.blank(3, 12, 250)) fails io.Error {
+    reason: :changed,
+    ..,
+  }
+
+  expect read("books", named("ann"))?.book == book
 }
 
 test "a lock keeps out only the same scout, even after a save, until it's dropped" {
   held = lock("books", named("ann"))
-  save("books", named("ann"), Logbook.blank(3, 12, 250))
+  save_new("books", named("ann"), Logbook.blank(3, 12, 250))
   expect lock("books", named("ANN")) fails :practicing
   _ = lock("books", named("bo"))
 
   _ = take held
   _ = lock("books", named("ann"))
+}
+
+test "a save that fails, on a disk that then can't be read, isn't taken for a change" {
+  var own = List<List<u8>>()
+  save("books", named("ann"), Logbook.blank(3, 12, 250), edit own)
+
+  Fs.failing_calls = [each(0..64)] + List.filled(64, 0)
+  save("books", named("ann"), Logbook.blank(4, 12, 250), edit own) catch _ {}
+  Fs.failing_calls = []
+
+  save("books", named("ann"), Logbook.blank(5, 12, 250), edit own)
+  expect read("books", named("ann"))?.book == Logbook.blank(5, 12, 250)
 }

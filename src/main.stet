@@ -129,15 +129,15 @@ fn practice_as(name: Name, options: Options) -> u8 {
     return refuse(2, "--letters is only for a new scout, and {name} has a logbook")
   }
 
-  var book = saved else options.blank_logbook()
+  var book = if saved is some(found) { copy found.book } else { options.blank_logbook() }
   book.set_timing(options.pause, options.flash)
-  practice(options, book, Scout.new(folder, name, book, saved is not none))
+  practice(options, book, Scout.new(folder, name, book, saved?.bytes))
 }
 
 // Returns the exit code.
 fn print_summary(folder: Path, name: Name) -> u8 {
   saved = logbook_files.read(folder, name) catch e { return refuse(1, e.message(name)) }
-  book = saved else return refuse(1, "there's no scout called {name}")
+  book = saved?.book else return refuse(1, "there's no scout called {name}")
   Console.print(leader.summary(name, book))
   0
 }

@@ -4,30 +4,38 @@ import ./logbook_files { Name }
 
 pub type Scout {
   pub readonly name: Name,
-  pub readonly has_logbook: Bool,      // They've been saved, in this run or an earlier one.
+  pub readonly has_logbook: Bool,      // One has been read, saved or found at the end.
   pub readonly failure: Text? = none,  // Why the last save failed, if it did.
   folder: Path,
-  offered: Logbook,  // What the last save tried to write, or else what the run began with.
+  offered: Logbook,     // What the last save tried to write, or else what the run began with.
+  own: List<List<u8>>,  // What a save may replace.
 }
   claim every method { @name == old @name }
 
 // The caller has to hold the scout's lock from before it reads their logbook until the last save.
-pub fn Scout.new(folder: Path, name: Name, book: Logbook, has_logbook: Bool) -> Scout {
-  Scout { name, has_logbook, folder, offered: book }
+// `saved` has the bytes that it read, if there was a logbook.
+pub fn Scout.new(folder: Path, name: Name, book: Logbook, saved: List<u8>?) -> Scout {
+  own: List<List<u8>> = if saved is some(bytes) { [bytes] } else { [] }
+  Scout { name, has_logbook: saved is not none, folder, offered: book, own }
 }
 
 // Whether the logbook has changed since the last try at saving it.
 pub fn Scout.is_behind(self, book: Logbook) -> Bool { book != @offered }
 
 pub fn Scout.save(edit self, book: Logbook) {
-  claim before logbook_files.save(_, name, _) { name == old @name }
+  claim before logbook_files.save(_, name, _, _) { name == old @name }
 
   // The scout is told of every save that fails.
-  claim (@failure is none) == (logbook_files.save(_, old @name, book) returned _)
+  claim (@failure is none) == (logbook_files.save(_, old @name, book, _) returned _)
 
   @offered = book
-  logbook_files.save(@folder, @name, book) catch e {
-    @failure = "{e.reason}"
+  logbook_files.save(@folder, @name, book, edit @own) catch e {
+    @failure = if e.reason is :changed {
+      "it changed while you were practicing"
+    } else {
+      "{e.reason}"
+    }
+
     return
   }
 
@@ -38,4 +46,7 @@ pub fn Scout.save(edit self, book: Logbook) {
 // Call this as the run ends, to save whatever hasn't been.
 pub fn Scout.finish(edit self, book: Logbook) {
   if @is_behind(book) or @failure is not none { @save(book) }
+
+  // A new scout may have been given a logbook, or have one from a save that then failed.
+  if logbook_files.is_there(@folder, @name) { @has_logbook = true }
 }

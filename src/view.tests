@@ -38,7 +38,7 @@ fn Learner.returning(
   book = copies.logbook_after(letters, made)
   var learner = Learner {
     app: App.new(book, 1),
-    scout: Scout.new("books", Name.read(name) else panic("not a name"), book, true),
+    scout: Scout.new("books", Name.read(name) else panic("not a name"), book, none),
     session: ui.Session.new(size),
     frame: Frame.new(size),
   }
@@ -248,7 +248,7 @@ test "every screen says that a save failed, until one succeeds" {
 
   bo.copy_perfectly()
   name = bo.scout?.name else panic("there's no scout")
-  expect not bo.sees("saved") and logbook_files.read("books", name)?.record.copies == 2
+  expect not bo.sees("saved") and logbook_files.read("books", name)?.book.record.copies == 2
 }
 
 test "a letter's key blinks it, even on a small terminal" {
