@@ -529,3 +529,47 @@ test "a new scout who's given a logbook, and saves nothing, carries on with it" 
     expect cy.quit() == "flashlight --scout CY"
   })
 }
+
+// Waits for the lamp's next change, and returns within a millisecond of its being sent.
+fn Tent.wait_for_change(edit self) {
+  was_lit = @sees("████")
+  while @sees("████") == was_lit { wait(1ms) }
+}
+
+// Stops the program for 300 ms, beginning just before a change that would be sent after `due`.
+// It wakes for a change a millisecond before it sends it, so some of these stalls fall in between.
+fn Tent.stall_before_change(edit self, due: Duration) {
+  wait(due - Duration.from_ms(each(1..4)))
+  was_lit = @sees("████")
+  scenarios.main_host().pause(300ms)
+  wait(290ms)
+  expect @sees("████") == was_lit
+  wait(100ms)
+}
+
+test "a message or a drill doesn't count if the program stalls as its first flash starts" {
+  key = each("\r", "\t")
+  at_camp(() => {
+    var ann = ann_practicing()
+    ann.process.type_text(key)
+    while not ann.sees("type each letter") { wait(1ms) }
+    ann.stall_before_change(1s)
+    expect ann.sees("The lamp was held up")
+
+    _ = ann.quit()
+    expect read_file(anns_file) == anns_logbook()
+  })
+}
+
+test "a new letter isn't taken as seen if the program stalls as its last flash ends" {
+  quits = each(false, true)
+  at_camp(() => {
+    var bo = Tent.new("--scout bo --letters 4")
+    bo.press("\r")
+    for _ in 0..3 { bo.wait_for_change() }
+    bo.stall_before_change(250ms)
+
+    if quits { bo = Tent.new(bo.quit().trim_prefix("flashlight ")) }
+    bo.watch_new_letter(:n)
+  })
+}

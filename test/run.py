@@ -1,8 +1,8 @@
 #!/usr/bin/env python3
 """Runs the built program, $PROGRAM, on a pseudo-terminal. It has a letter blinked, stalls one
-message, and then copies another with a key held down for a minute's worth of repeats. Then a
-scout does the same copy and is killed, and comes back to a real logbook. Last, they copy a drill
-in the same way."""
+message, keeps another's first flash from being sent, and then copies a third with a key held down
+for a minute's worth of repeats. Then a scout does the same copy and is killed, and comes back to a
+real logbook. Last, they copy a drill in the same way."""
 import fcntl
 import json
 import os
@@ -22,10 +22,11 @@ HELD_UP = "another"
 
 
 def start(*options):
-    global keyboard, program
+    global keyboard, terminal_name, program
     keyboard, terminal = pty.openpty()
     fcntl.ioctl(terminal, termios.TIOCSWINSZ, struct.pack("4H", 24, 80, 0, 0))
     program = subprocess.Popen([os.environ["PROGRAM"], *options], stdin=terminal, stdout=terminal)
+    terminal_name = os.ttyname(terminal)
     os.close(terminal)
     press("", "Flashlight")
 
@@ -59,6 +60,17 @@ def stall_a_message():
     press("", HELD_UP)
 
 
+def block_first_flash(seconds):
+    """The program wakes on time for the first flash, but can't send it for this long."""
+    press("\r", "erase")
+    terminal = os.open(terminal_name, os.O_RDWR | os.O_NOCTTY)
+    termios.tcflow(terminal, termios.TCOOFF)
+    time.sleep(1 + seconds)
+    termios.tcflow(terminal, termios.TCOON)
+    os.close(terminal)
+    assert press("", HELD_UP, "check my copy") == HELD_UP
+
+
 def watch_a_message(key="\r"):
     """A busy machine may hold a message up, so this asks for another, as a learner would."""
     for _ in range(4):
@@ -71,9 +83,16 @@ def watch_a_message(key="\r"):
 home = tempfile.TemporaryDirectory()
 os.environ["HOME"] = home.name
 try:
+    # At this speed, the view's timers have stopped waiting for the terminal before the limit.
+    start("--flash", "2000")
+    block_first_flash(1.2)
+    press("\x03", "flashlight --letters")
+    assert program.wait(30) == 130
+
     start("--pause", "3")
     press("t", "██████████████")
     stall_a_message()
+    block_first_flash(0.2)
     watch_a_message()
     press("q" * 2000 + "\r", "longer pause")
     press("\x1b", "blinked")
