@@ -103,14 +103,17 @@ fn Learner.wait(edit self, time: Duration) {
   }
 }
 
-// Watches until one of the lamp's changes, on or off, which `choice` picks. That one comes late.
-fn Learner.stall_at_change(edit self, choice: Size, late: Duration) {
+// Watches until one of the lamp's changes, on or off, which `choice` picks. That one is sent late,
+// and `awake` is how much of the delay comes after the program has woken for it.
+fn Learner.stall_at_change(edit self, choice: Size, late: Duration, awake: Duration = 0s) {
   playing = @app.playback else panic("nothing is being sent")
   pulses = playing.transmission.letters.flat_map(sent => sent.pulses)
   pulse = pulses[choice / 2 % pulses.size]
   due = if choice % 2 == 0 { pulse.on } else { pulse.off }
   @wait(Duration.from_ms(due - 1))
-  @session.advance(1ms + late)
+  @session.advance(1ms + late - awake)
+  @render()
+  @session.advance(awake)
   @render()
 }
 
@@ -605,6 +608,47 @@ test "any change of the lamp drops a new letter's blink just when it's half a sh
   learner.press("\r")
   expect learner.sees("This is your new letter, N") == is_dropped
   expect (learner.app.stage is :copying(:ordinary, _)) == not is_dropped
+}
+
+type Sending = message | drill | blink
+
+// Asks for this, and returns how many times the lamp will change.
+fn Learner.ask_for(edit self, sending: Sending) -> Int {
+  @press(if sending is :drill { "\t" } else { "\r" })
+  playing = @app.playback else panic("nothing is being sent")
+  2 * playing.transmission.letters.sum(sent => sent.pulses.size)
+}
+
+test "wherever a stall falls, what's sent is dropped just when a change is half a short flash late" (
+  seed: u64,
+  timing: lamp.Timing,
+  sending: Sending,
+  change: u8,
+  percent_awake: u8,
+) {
+  var learner = Learner.returning("ann", 7, copies.by_ann_with_star(), (80, 24))
+  var book = if sending is :blink { Logbook.blank(7, 6, 250) } else { learner.app.logbook() }
+  book.set_timing(timing.pause, timing.short_flash)
+  learner.app = App.new(book, seed)
+  learner.scout = Scout.new("books", Name.read("ann") else panic("not a name"), book, none)
+
+  half = Duration.from_ms(timing.short_flash) / 2
+  (late, is_dropped) = each((half - 1us, false), (half, true))
+  changes = learner.ask_for(sending)
+  message = learner.message()
+  learner.stall_at_change(each(change, changes - 1), late, late * min(percent_awake, 100) / 100)
+  _ = learner.watch()
+  if sending is :blink {
+    expect learner.sees("Press Enter to see your new letter") == is_dropped
+  } else {
+    expect learner.sees("held up") == is_dropped
+    learner.press("{message}\r")
+    expect learner.sees("You copied") == not is_dropped
+  }
+
+  is_counted = not is_dropped and sending is not :drill
+  expect (learner.app.logbook() != book) == is_counted
+  expect Fs.files.has("books/ANN.logbook") == is_counted
 }
 
 test "a key that was meant for a message doesn't hide that it was held up" {
