@@ -12,7 +12,7 @@ The drill's ticket clashes with rule 2 in two places. A drill is a message, so t
 4. A letter is only marked right if I typed that letter, and not before it began.
 5. I'm only told that I ran two letters together if what I typed is their flashes joined, and that I miscounted if it's one letter with flashes lost or added. If that's my only mistake, it's the one that I'm told of, however far behind I type.
 6. New letters come one at a time, and pauses get shorter, only when I copy well. A pause is never shorter than Morse code's own, which is three short flashes.
-7. A message never counts if the lamp was late by half a short flash or more.
+7. A message never counts, and a new letter is never taken as seen, if the program sent any of its changes half a short flash late or more. A change is late until it has been sent to the terminal, and that includes the last. Delay in the terminal itself isn't measured.
 8. If I type each key before the next letter begins, my keys are only matched to earlier letters where that explains my copy with fewer mistakes than the best prompt reading, which README.md defines.
 9. However a run ends, even killed while saving, my logbook opens with everything up to my last successful save.
 10. Coming back never loses my saved letters, stars or record, or skips a new letter's blink.
@@ -38,5 +38,5 @@ The drill's ticket clashes with rule 2 in two places. A drill is a message, so t
 - `--report` refuses `--letters`, `--pause` and `--flash`. It ignores files that aren't named like a logbook.
 - Between two prompt readings that are as good, or two at any lag with as many letters right, the likelier mistakes win, going by the flashes and by the learner's usual lag in that reading.
 - If one key could be for either half of a double letter, because both had begun, the first is blamed. So is the first of two letters that are typed in the wrong order once both have begun: it's missed, and its key is extra. When there's no telling which of several like flashes was lost, the last is named.
-- A message that's stopped with Esc doesn't count. Nor does one in which the lamp was held up: by Ctrl-Z before its last flash is over, or by any change, on or off, that's late by half a short flash or more.
+- A message that's stopped with Esc doesn't count. Nor does one in which the lamp was held up: by Ctrl-Z before its last flash is over, or by any change, on or off, that's late by half a short flash or more. A stall that long just after a change may hold it up too, and so does a terminal that takes no output for that long, or is too small to show any of the lamp.
 - Keys that aren't letters, and pasted text, aren't part of a copy.

@@ -32,6 +32,8 @@ You start with E, T and A. A good copy earns a star. The second star shortens th
 | Held up | After Ctrl-Z, or if the lamp is half a short flash late, the message doesn't count. Enter sends another, and Esc goes to the chart. |
 | Your copy | Enter goes on, Tab sends a drill, Space blinks the message again with its letters, the arrows scroll, and Esc goes to the chart. |
 
+A change of the lamp is late until it has been sent to the terminal. Delay in the terminal itself, as over a slow link, isn't measured. **If you see the lamp freeze while you're copying, press Esc,** so that the message doesn't count.
+
 ## Drills
 A drill helps you to tell apart what you keep mixing up. Once you've made the same mix-up twice in your last 20 copies, the chart and your marked copy offer a drill of the commonest, as in `tab drill S/I`. They're counted and ordered as in the leader's report, below. Without `--scout`, it goes by that run's copies.
 
@@ -77,7 +79,8 @@ The proofs cover every message, copy and speed, unless a check fails as the prog
 - Every long flash is scheduled for exactly three times a short one. The dark is one short flash inside a letter, your pause between letters, and 7/3 of your pause between words, to the millisecond.
 - A message that you copy is sent at your own speed and pause. No pause is under three short flashes.
 - Each time the program updates the lamp, it's lit just when the schedule has a flash. The next update is set for the moment when the lamp is due to change.
-- If an update is late by half a short flash or more, the message is dropped and doesn't count. A new letter's blink is dropped too. An update that's less late drops nothing. Delay in the terminal itself, as over a slow link, isn't noticed.
+- The time is looked at when the lamp is updated, and again when that update is reported as sent. If a change is half a short flash late or more at either, the message is dropped and doesn't count. A new letter's blink is dropped too. One that's less late drops nothing.
+- A copy isn't marked, and a new letter isn't taken as seen, until the last change has been reported as sent. That the report comes just when the change has gone to the terminal is only tested.
 - The lamp only blinks letters that you've reached. Each ordinary message has the newest, until Z has its four stars.
 - When you earn a letter, no new message is sent until it has been blinked to its end. That also goes for a blink that your logbook says is owed, and for the newest letter if you start afresh with more than three. The other letters that you start with are taken as known.
 
@@ -123,7 +126,7 @@ The proofs don't cover when saves happen, which logbook a save is given, which f
 - Saving, coming back, locks, failed saves and a logbook's bytes after a drill are tested by running the whole program on a simulated machine, with two scouts at once. A save is tried with a kill, a power cut and a failing disk at each of its steps. Logbooks are put in, put back and removed in drawn orders, between saves that may fail, and two runs save one logbook at the same time.
 - The code for each letter, and the flashes that are named as lost, added or misjudged, are tested for every letter and pair of letters.
 - The words that explain a mistake are tested by making one known mistake of each kind in drawn messages, at a steady lag, and for every two letters that make a third. A miss and one other mistake are tested in the same way, to see that what's copied after the miss is marked right, though the halves of a double letter may be mixed up. With three mistakes or more that isn't always so. Drawn learners who keep up, and make any number of mistakes, are tested to be marked right on just the letters that they copied, unless fewer mistakes explain their keys. Choosing the likeliest explanation for several mistakes is only tested by examples.
-- Ctrl-Z, the screens, the keys and the options are tested by examples and random keys. Each flash and dark on the screen is timed on a simulated clock, for drawn messages and speeds. test/run.py types into the built program, stalls it and kills it.
+- Ctrl-Z, the screens, the keys and the options are tested by examples and random keys. Each flash and dark on the screen is timed on a simulated clock, for drawn messages and speeds. So are stalls at any change, before or after the program wakes for it. test/run.py types into the built program, stalls it, blocks its output and kills it.
 
 ## What's checked as it runs
 The options' ranges are checked at the start, and a logbook's values as it's read. Damage that leaves them all possible isn't noticed. Indexes and arithmetic that the compiler can't show to be safe are checked each time, as is that a score's fumbled letters are ones that you know. If one of those failed, that key or update of the lamp would be undone.

@@ -52,6 +52,17 @@ pub type App {
     if @stage is :copying(_, _) { is_same_copy(old self, self) }
   }
 
+  // Only note_sent, which looks at the time, takes a change as sent. Anything else that's played
+  // starts from the beginning.
+  claim every method except [note_sent] {
+    if @playback is some(playing) and playing.sent != 0 {
+      old @playback is some(before)
+        and playing.transmission == before.transmission
+        and playing.started == before.started
+        and playing.sent == before.sent
+    }
+  }
+
   // A learner who's told that a message doesn't count may still be typing it. The notice stays
   // until they choose to leave it.
   claim every method except [study, go_on] {
@@ -120,22 +131,41 @@ fn App.play(edit self, message: [Symbol], now: Duration) {
 
 // Call this when the lamp is due to change.
 pub fn App.tick(edit self, now: Duration) {
+  claim @unseen == old @unseen
   claim if old @playback is some(playing) {
-    if old @stage is :copying(_, _) and playing.is_overdue(now) {
-      @stage is :held_up and @playback is none
-    } else if (old self).is_introducing() and playing.is_overdue(now) {
-      @unseen == old @unseen and @playback is none
+    if is_too_late(old self, now) {
+      is_dropped(old self, self)
     } else {
       @stage == old @stage
         and @playback is some(moved)
         and moved.transmission == playing.transmission
         and moved.started == playing.started
         and moved.shown == (now - playing.started).ms()
+        and moved.sent == playing.sent
     }
   }
 
   if @playback is some(playing) and playing.is_overdue(now) { @hold_up() }
   if edit @playback is some(playing) { playing.advance(now) }
+}
+
+// Call this when the lamp, as the last tick left it, has been sent to the terminal.
+pub fn App.note_sent(edit self, now: Duration) {
+  claim if old @playback is some(playing) {
+    if is_too_late(old self, now) {
+      is_dropped(old self, self)
+    } else {
+      @stage == old @stage
+        and @playback is some(moved)
+        and moved.transmission == playing.transmission
+        and moved.started == playing.started
+        and moved.shown == playing.shown
+        and moved.sent == playing.shown
+    }
+  }
+
+  if @playback is some(playing) and playing.is_overdue(now) { @hold_up() }
+  if edit @playback is some(playing) { playing.note_sent() }
   if @is_introducing() and not @is_sending() { @unseen = none }
 }
 
@@ -157,9 +187,7 @@ pub fn App.is_introducing(self) -> Bool {
   @stage is :studying and @unseen == only.letter
 }
 
-pub fn App.is_sending(self) -> Bool {
-  @playback is some(playing) and playing.next_wait() is not none
-}
+pub fn App.is_sending(self) -> Bool { @playback is some(playing) and not playing.is_over() }
 
 // Goes to the chart. A message that's being copied is dropped, and doesn't count.
 pub fn App.study(edit self) {

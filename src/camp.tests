@@ -530,6 +530,9 @@ test "a new scout who's given a logbook, and saves nothing, carries on with it" 
   })
 }
 
+// On the simulated machine, a change is sent this long after the program wakes for it.
+const time_to_send = 2ms
+
 // Waits for the lamp's next change, and returns within a millisecond of its being sent.
 fn Tent.wait_for_change(edit self) {
   was_lit = @sees("████")
@@ -537,7 +540,7 @@ fn Tent.wait_for_change(edit self) {
 }
 
 // Stops the program for 300 ms, beginning just before a change that would be sent after `due`.
-// It wakes for a change a millisecond before it sends it, so some of these stalls fall in between.
+// Some of these stalls begin before it has woken for that change, and some after.
 fn Tent.stall_before_change(edit self, due: Duration) {
   wait(due - Duration.from_ms(each(1..4)))
   was_lit = @sees("████")
@@ -571,5 +574,23 @@ test "a new letter isn't taken as seen if the program stalls as its last flash e
 
     if quits { bo = Tent.new(bo.quit().trim_prefix("flashlight ")) }
     bo.watch_new_letter(:n)
+  })
+}
+
+test "a blink's last change may be sent 124 ms late, but not 125" {
+  (late, is_seen) = each((124ms, true), (125ms, false))
+  at_camp(() => {
+    var bo = Tent.new("--scout bo --letters 4")
+    bo.press("\r")
+    for _ in 0..3 { bo.wait_for_change() }
+    due = Clock.monotonic() - time_to_send + 250ms
+
+    wait(100ms)  // A stall that began just after the last change could be charged to that one.
+    scenarios.main_host().pause(due + late - time_to_send - Clock.monotonic())
+    bo.wait_for_change()
+    expect Clock.monotonic() - due == late
+
+    wait(1s)
+    expect bo.sees("send me a message") == is_seen
   })
 }

@@ -8,9 +8,11 @@ import screen_io { ScreenIo }
 import settings
 import shlex
 import system
+import tasks
 import terminal
 import extra/term_ui as ui
 import ./app { App }
+import ./delivery { Delivery, TrackedScreen, Tracker }
 import ./lamp
 import ./leader
 import ./logbook { Logbook }
@@ -44,12 +46,21 @@ const default_flash = 250
 // How long the program has to finish after a signal such as SIGTERM.
 const time_to_stop = 5s
 
+// The view runs again as soon as a change of the lamp has been sent, to see how late that was.
+fn run_view(edit state: Practice) -> ui.Ending {
+  on_receipt = tasks.Notify.new()
+  options = ui.Options { redraw_on: on_receipt, frame_interval: 0s }
+  with Delivery = Tracker.new(), ScreenIo = TrackedScreen { on_receipt } {
+    ui.run(edit state, options, (edit draft, edit provider) => with ui.View = edit provider {
+      view.show(edit draft.app, edit draft.scout)
+    })
+  }
+}
+
 // Takes over the terminal, runs the view until it ends, and then puts the terminal back.
 fn run_on_screen(edit state: Practice) -> ui.Ending {
   (ending, received) = terminal.full_screen(time_to_stop, screen => with ScreenIo = screen.io() {
-    ui.run(edit state, (edit draft, edit provider) => with ui.View = edit provider {
-      view.show(edit draft.app, edit draft.scout)
-    })
+    run_view(edit state)
   })
 
   // If a signal stopped the program, it exits by that signal once main has returned.

@@ -2,6 +2,7 @@
 import extra/term_ui as ui
 import extra/tui { Run, Style }
 import ./app { App, MessageKind }
+import ./delivery { Delivery }
 import ./lamp
 import ./marking { Keypress }
 import ./morse { Letter }
@@ -17,8 +18,28 @@ const warning = Style { color: :red, bold: true }
 const chart_cell_width = 11
 const chart_hint = "Press one of these letters to see it blinked, or Enter to copy a message."
 
-// This runs again after every key or timer, so the state only changes inside a handler.
+// This runs again after every key, timer or receipt, so the state only changes inside a handler.
 pub fn show(edit app: App, edit scout: Scout?) {
+  // Only the terminal's receipt shows that a change has been sent.
+  claim before App.note_sent(_, _) { Delivery.take_receipt returned true }
+
+  if Delivery.take_receipt() { app.note_sent(ui.elapsed()) }
+  screen(edit app, edit scout)
+
+  on_suspend(() => app.hold_up())
+  if app.playback is some(playing) and is_lamp_due(playing) {
+    app.tick(ui.elapsed())
+    Delivery.track_next_frame()
+  }
+
+  // A new letter's blink has ended. The timer lets the screen say so first, in case the disk is
+  // slow.
+  if edit scout is some(named) and named.is_behind(app.logbook()) and ui.after("save", 1ms) {
+    named.save(app.logbook())
+  }
+}
+
+fn screen(edit app: App, edit scout: Scout?) {
   // On every screen, the lamp is drawn lit just when the schedule has a flash.
   claim before scene.draw(_, is_lit) { is_lit == is_flash_due(old app.playback) }
 
@@ -34,15 +55,6 @@ pub fn show(edit app: App, edit scout: Scout?) {
 
     ui.key_help()
   })
-
-  on_suspend(() => app.hold_up())
-  if app.playback is some(playing) and is_lamp_due(playing) { app.tick(ui.elapsed()) }
-
-  // A new letter's blink has ended. The timer lets the lamp be drawn dark first, or a slow disk
-  // would lengthen its last flash.
-  if edit scout is some(named) and named.is_behind(app.logbook()) and ui.after("save", 1ms) {
-    named.save(app.logbook())
-  }
 }
 
 spec fn is_flash_due(playback: Playback?) -> Bool {

@@ -6,7 +6,7 @@ import ./logbook { Logbook }
 import ./logbook_files { Name }
 import ./marking { Verdict }
 
-with Fs, Disk, FileInfo, FileControl = FakeDisk.new()
+with Fs, Disk, FileInfo, FileControl = FakeDisk.new(), Delivery = delivery.Tracker.new()
 
 type Learner {
   app: App,
@@ -47,7 +47,16 @@ fn Learner.returning(
   learner
 }
 
-fn Learner.render(edit self) {
+// Runs the view, and sends its frame to the terminal, which takes this long.
+fn Learner.render(edit self, time_to_send: Duration = 0s) {
+  @run_view()
+  Delivery.begin_write()
+  @session.advance(time_to_send)
+  Delivery.end_write()
+  if Delivery.has_receipt() { @run_view() }
+}
+
+fn Learner.run_view(edit self) {
   edit app = @app
   edit scout = @scout
   edit now = @now
@@ -112,9 +121,7 @@ fn Learner.stall_at_change(edit self, choice: Size, late: Duration, awake: Durat
   due = if choice % 2 == 0 { pulse.on } else { pulse.off }
   @wait(Duration.from_ms(due - 1))
   @session.advance(1ms + late - awake)
-  @render()
-  @session.advance(awake)
-  @render()
+  @render(awake)
 }
 
 // When the last flash of what's being sent ends.
