@@ -1,0 +1,82 @@
+#!/usr/bin/env python3
+"""Runs the built program, $PROGRAM, with folders that have odd names, and gives its carry-on lines
+to bash."""
+import fcntl
+import os
+import pty
+import select
+import struct
+import subprocess
+import tempfile
+import termios
+
+PROGRAM = os.path.abspath(os.environ["PROGRAM"])
+
+# From the keys' help after a new letter's blink. Only cells that change are drawn.
+SEEN, STILL_OWED = b"send me", b"see the"
+
+
+class Run:
+    """A line that's run by bash, on a pseudo-terminal."""
+
+    def __init__(self, line):
+        self.keyboard, terminal = pty.openpty()
+        fcntl.ioctl(terminal, termios.TIOCSWINSZ, struct.pack("4H", 24, 80, 0, 0))
+        script = b'flashlight() { exec "$0" "$@"; }\n' + line
+        self.program = subprocess.Popen(["bash", "-c", script, PROGRAM], stdin=terminal, stdout=terminal)
+        os.close(terminal)
+
+    def __enter__(self):
+        return self
+
+    def __exit__(self, *_):
+        self.program.kill()
+        self.program.wait()
+        os.close(self.keyboard)
+
+    def press(self, keys, *expected):
+        """Types the keys, and returns the output once it has one of `expected`."""
+        os.write(self.keyboard, keys)
+        output = b""
+        while not any(text in output for text in expected):
+            assert select.select([self.keyboard], [], [], 30)[0], f"it didn't show {expected}: {output}"
+            output += os.read(self.keyboard, 65536)
+        return output
+
+    def quit(self):
+        """Returns the carry-on line."""
+        os.write(self.keyboard, b"\x03")
+        output = b""
+        while select.select([self.keyboard], [], [], 30)[0]:
+            try:
+                chunk = os.read(self.keyboard, 65536)
+            except OSError:
+                chunk = b""
+            if not chunk:  # The program has closed the terminal.
+                break
+            output += chunk
+        assert self.program.wait(30) == 130
+        return output.split(b"To carry on next time: ", 1)[1].replace(b"\r\n", b"\n")[:-1]
+
+
+def come_back_to(word, folder):
+    """Ann watches I blinked, and quits. Her carry-on line has to find that logbook."""
+    folders = set(os.listdir(b"."))
+    with Run(b"flashlight --scout ann --letters 5 --logbooks " + word) as ann:
+        ann.press(b"", b"quit")
+        # A busy machine may hold the blink up, and then she asks for it again.
+        assert any(SEEN in ann.press(b"\r", SEEN, STILL_OWED) for _ in range(4))
+        line = ann.quit()
+
+    with Run(line) as ann:
+        screen = ann.press(b"", b"quit")
+        assert b"5 letters" in screen and b"send me a message" in screen, line
+    assert set(os.listdir(b".")) == folders | {folder}, line
+    return line
+
+
+with tempfile.TemporaryDirectory() as camp:
+    os.chdir(camp)
+    assert come_back_to("café".encode(), "café".encode()).endswith("--logbooks 'café'".encode())
+    come_back_to(rb"$'caf\xe9'", b"caf\xe9")
+    come_back_to(rb"$'caf\xf4\x8f\xbb\xa9'", b"caf\xf4\x8f\xbb\xa9")
