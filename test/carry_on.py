@@ -4,11 +4,13 @@ to bash."""
 import fcntl
 import os
 import pty
+import random
 import select
 import struct
 import subprocess
 import tempfile
 import termios
+import unicodedata
 
 PROGRAM = os.path.abspath(os.environ["PROGRAM"])
 
@@ -75,8 +77,36 @@ def come_back_to(word, folder):
     return line
 
 
+def check_line_names(folder):
+    """The line has to survive being copied from a screen, and bash has to read the folder from it."""
+    escaped = b"".join(b"\\x%02x" % byte for byte in folder)
+    with Run(b"flashlight --scout ann --logbooks=$'%s'" % escaped) as ann:
+        ann.press(b"", b"quit")
+        line = ann.quit()
+
+    assert all(char == "\n" or unicodedata.category(char) != "Cc" for char in line.decode()), line
+    words = subprocess.check_output(["bash", "-c", b'flashlight() { printf "%s\\0" "$@"; }\n' + line])
+    option = [b"--logbooks=" + folder] if folder.startswith(b"-") else [b"--logbooks", folder]
+    expected = [b"--scout", b"ANN", *option, b"--letters", b"3", b"--pause", b"12"]
+    assert words.split(b"\0")[:-1] == expected, (folder, line)
+
+
+def odd_names():
+    """Every byte that a name can have, and then drawn mixtures of them with whole characters."""
+    single = [bytes([byte]) for byte in range(1, 256) if byte != ord("/")]
+    yield from (b"a" + byte + b"1" for byte in single)
+
+    special = [char.encode() for char in "'\"\\$!~-= \n\x9bé\u202e\U0010fee9"]
+    rng = random.Random(1)
+    for _ in range(150):
+        yield b"".join(rng.choice(rng.choice([single, special])) for _ in range(rng.randint(3, 8)))
+    yield b"\xe9" * 255
+
+
 with tempfile.TemporaryDirectory() as camp:
     os.chdir(camp)
     assert come_back_to("café".encode(), "café".encode()).endswith("--logbooks 'café'".encode())
     come_back_to(rb"$'caf\xe9'", b"caf\xe9")
     come_back_to(rb"$'caf\xf4\x8f\xbb\xa9'", b"caf\xf4\x8f\xbb\xa9")
+    for name in odd_names():
+        check_line_names(name)
