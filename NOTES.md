@@ -20,6 +20,7 @@ The drill's ticket clashes with rule 2 in two places. A drill is a message, so t
 12. However well or badly I copy a drill, my stars, letters, pause and record stay as they were.
 13. A drill is timed and marked by the same rules as any message.
 14. My practice never overwrites a logbook that something else changed before my save began.
+15. The carry-on line takes me back to my own logbook.
 
 ## Other rules
 - Letters are taught in the order E T A N I M S O R H D U C L P G W K F B Y V J X Q Z. There are no digits or punctuation.
@@ -33,6 +34,7 @@ The drill's ticket clashes with rule 2 in two places. A drill is a message, so t
 - Without `--scout`, the options that are printed at the end don't include stars, so a new run starts with none. Its chart marks weak letters too, and `--logbooks` does nothing.
 - A scout's run makes the folder and an empty lock file as it starts, even if it saves nothing. If it can't, it's refused, since it couldn't keep a second run out.
 - A logbook that's a symbolic link is refused as unreadable. Its folder may be one. A link, a folder or a pipe that takes a logbook's place during practice counts as a change.
+- The carry-on line spells a folder in bash's `$'…'` form if its name isn't UTF-8, or has a character that a terminal may not show: a control character other than a newline, a line or paragraph separator, or a mark that changes the direction of text.
 - A new scout's carry-on line leaves out their options if they have a logbook when they quit, whoever put it there.
 - Ctrl-C and signals such as SIGTERM also try a failed save again.
 - `--report` refuses `--letters`, `--pause` and `--flash`. It ignores files that aren't named like a logbook.

@@ -23,7 +23,7 @@ You start with E, T and A. A good copy earns a star. The second star shortens th
     out/flashlight --scout ann
     out/flashlight --report
 
-`--letters` is how many letters you know (3 to 26), `--pause` is the dark between letters, in short flashes (3 to 12), and `--flash` is the length of a short flash in milliseconds (50 to 2000, and 250 by default). Nothing is saved without `--scout`. When you quit, it prints the options to carry on with. A run that starts afresh with more than three letters blinks its newest before the first message. The terminal should be at least 40 by 14.
+`--letters` is how many letters you know (3 to 26), `--pause` is the dark between letters, in short flashes (3 to 12), and `--flash` is the length of a short flash in milliseconds (50 to 2000, and 250 by default). Nothing is saved without `--scout`. When you quit, it prints a line to carry on with, which you can paste into bash. A run that starts afresh with more than three letters blinks its newest before the first message. The terminal should be at least 40 by 14.
 
 | Screen | Keys |
 |-|-|
@@ -127,6 +127,7 @@ The proofs don't cover when saves happen, which logbook a save is given, which f
 - The code for each letter, and the flashes that are named as lost, added or misjudged, are tested for every letter and pair of letters.
 - The words that explain a mistake are tested by making one known mistake of each kind in drawn messages, at a steady lag, and for every two letters that make a third. A miss and one other mistake are tested in the same way, to see that what's copied after the miss is marked right, though the halves of a double letter may be mixed up. With three mistakes or more that isn't always so. Drawn learners who keep up, and make any number of mistakes, are tested to be marked right on just the letters that they copied, unless fewer mistakes explain their keys. Choosing the likeliest explanation for several mistakes is only tested by examples.
 - Ctrl-Z, the screens, the keys and the options are tested by examples and random keys. Each flash and dark on the screen is timed on a simulated clock, for drawn messages and speeds. So are stalls at any change, before or after the program wakes for it. test/run.py types into the built program, stalls it, blocks its output and kills it.
+- test/carry_on.py gives bash the built program's carry-on lines, for folders with every byte in their names.
 
 ## What's checked as it runs
 The options' ranges are checked at the start, and a logbook's values as it's read. Damage that leaves them all possible isn't noticed. Indexes and arithmetic that the compiler can't show to be safe are checked each time, as is that a score's fumbled letters are ones that you know. If one of those failed, that key or update of the lamp would be undone.

@@ -159,7 +159,7 @@ test "drills leave a logbook byte for byte as it was, and the next message count
 
 test "until a scout is saved, the carry-on line has all of their options" {
   at_camp(() => {
-    for folder in [" books", " 'our books'", "=-books"] {
+    for folder in [" books", " 'our books'", "=-books", " 'café'", " 'two\nlines'"] {
       arguments = "--scout ANNE --logbooks{folder} --letters 5 --pause 6 --flash 200"
       for _ in 0..2 {
         expect Tent.new(arguments).quit() == "flashlight {arguments}"

@@ -85,6 +85,21 @@ fn Options.blank_logbook(self) -> Logbook {
   )
 }
 
+// Bash reads this back as the folder's very bytes, even after it has been copied from a screen.
+fn shell_word(folder: cli.File) -> Text {
+  // Bytes that aren't UTF-8 come as characters that are unsafe to print.
+  if folder.text().char_list().all(char => char == '\n' or not char.is_unsafe_to_print()) {
+    return shlex.quote(folder.text())
+  }
+
+  spelled = folder.setting().exact_bytes().map(byte => match byte {
+    ' '..='~' if byte is not '\'' | '\\' | '!' => "{Char(byte)}"
+    else => "\\x{byte.hex(2)}"
+  })
+
+  "$'{spelled.join("")}'"
+}
+
 fn command_to_resume(options: Options, state: Practice) -> Text {
   var command = "flashlight"
   if state.scout is some(named) {
@@ -92,7 +107,7 @@ fn command_to_resume(options: Options, state: Practice) -> Text {
     if options.logbooks is some(folder) {
       // As a word of its own, a folder that begins with a dash would be taken for an option.
       separator = if folder.text().starts_with("-") { "=" } else { " " }
-      command.add(" --logbooks{separator}{shlex.quote(folder.text())}")
+      command.add(" --logbooks{separator}{shell_word(folder)}")
     }
 
     if named.has_logbook { return command }
