@@ -1,14 +1,9 @@
 # Notes
 
-## Open questions
-The drill's ticket clashes with rule 2 in two places. A drill is a message, so the rule wins in both. Is that what's wanted?
-- The commonest mix-up may have a letter that was typed but hasn't been introduced, such as S as H with seven letters. It's passed over for the commonest whose letters all have been, even one below the report's three. If there's none, Tab isn't offered.
-- While a new letter's blink is owed, Tab isn't offered, and does nothing. It's back when that blink has ended.
-
 ## Rules that must always hold
 1. A long flash is scheduled for exactly three times as long as a short one, at any speed.
 2. I'm only sent letters that I've been introduced to. A letter that I earn is blinked by itself, to its end, before my next message, whichever keys I press. So is the newest letter if I start afresh with more than three.
-3. However far behind I type, a perfect copy is all right, and if I miss one letter, the letters that I copy correctly after it are still marked right.
+3. However far behind I type, a perfect copy is all right, and if I miss one letter, the letters that I copy correctly after it are still marked right. If the copy has other mistakes besides the miss, that may not be so, since the same keys could come from someone who's further behind.
 4. A letter is only marked right if I typed that letter, and not before it began.
 5. I'm only told that I ran two letters together if what I typed is their flashes joined, and that I miscounted if it's one letter with flashes lost or added. If that's my only mistake, it's the one that I'm told of, however far behind I type.
 6. New letters come one at a time, and pauses get shorter, only when I copy well. A pause is never shorter than Morse code's own, which is three short flashes.
@@ -26,6 +21,7 @@ The drill's ticket clashes with rule 2 in two places. A drill is a message, so t
 - Letters are taught in the order E T A N I M S O R H D U C L P G W K F B Y V J X Q Z. There are no digits or punctuation.
 - Apart from the newest of more than three, the letters that a run starts with are only blinked if asked for. Enter does nothing while a new letter is being blinked. If that blink is cut short or held up, the next Enter starts it again.
 - An ordinary message is a camp saying, two words, or four random pairs of letters. It has the newest letter until the whole alphabet is learned. If no weak letter steers it, and it isn't a saying, it also has a letter that was fumbled in the last copy, if one was. A scout's last copy may be from an earlier run, and is never a drill.
+- A drill is a message, so rule 2 holds for it. A mix-up with a letter that hasn't been introduced is passed over for the commonest whose letters all have been, even one below the report's three. If there's none, Tab isn't offered. Nor is it while a new letter's blink is owed. The screen doesn't say why.
 - Marking a drill saves nothing, not even a new `--pause` or `--flash`, and doesn't try a failed save again.
 - Tab does nothing during a replay, or on the notice that a message was held up.
 - The pause between words is 7/3 of the pause between letters. Letters are never said to have run together across it.

@@ -41,7 +41,9 @@ Tab sends six words, drawn afresh each time. Each is one whole *side* of the mix
 
 A drill is timed, copied and marked like any other message, but it's too easy to count. It changes no stars, letters, pause or record, its fumbles steer nothing, and nothing is saved. From its marks, Tab sends another. After a drill, whether marked or held up, Enter goes on with ordinary practice.
 
-You're only sent letters that you've been introduced to. So a mix-up is passed over if you typed a letter that you haven't reached, and Tab waits until a new letter has been blinked. When it isn't offered, it does nothing.
+You're only sent letters that you've been introduced to. So a mix-up is passed over if you typed a letter that you haven't reached, and Tab waits until a new letter has been blinked. When it isn't offered, it does nothing, and the screen doesn't say why.
+
+With several mistakes the marking is a guess, and a drill's repeated words make wrong guesses likelier. Typing each letter as it comes, without waiting for the word's end, avoids most of them.
 
 ## Scouts and their logbooks
 `--scout NAME` practices as that scout. A name is 1 to 20 ASCII letters, digits or hyphens, begins with a letter, and may be typed in any case. Their logbook is saved as soon as an ordinary copy is marked or a new letter's blink ends. They come back to their letters, pause, stars, flash length and record, and to that blink if it's still owed. `--pause` and `--flash` replace their saved values, and `--letters` is only for a new scout.
@@ -70,7 +72,7 @@ The keys can't always settle what happened, so your copy is read in two ways. Ev
 
 If the best prompt reading has no more mistakes than the other, it's the one that's shown, scored and practiced from, even if it scores lower. Otherwise the reading at any lag stands.
 
-With several mistakes, the marking is a guess, and may blame the wrong letter. One mistake is preferred to two, so S for I E is run together once E has begun. Only two letters are ever said to have run together, never three.
+With several mistakes, the marking is a guess, and may blame the wrong letter. Even a correct letter after a miss can then be marked wrong, since the same keys could come from someone who's further behind. One mistake is preferred to two, so S for I E is run together once E has begun. Only two letters are ever said to have run together, never three.
 
 ## What's proved
 The proofs cover every message, copy and speed, unless a check fails as the program runs (see the last section). They take the table of each letter's flashes as given. What each key does, what the screen shows, and the clock and its timers are only tested. The longer rules are in src/*_rules.stet.

@@ -1,5 +1,7 @@
 # Reviews
 
+The owner has answered the five questions below, and the two bugs are fixed. NOTES.md and README.md have the rules and limits that came of them.
+
 ## 2027-01-07, at 9744a3c (after drills)
 I found no bug outside the gaps that README.md and NOTES.md already name. Five of those could hurt a learner, and the first goes against SPEC.md.
 
