@@ -118,7 +118,7 @@ That you come back to what you earned, and that one scout's practice never chang
 - A logbook made from a run has its letters, pause, stars, flash length, record and any blink that's owed. So does a run made from a logbook. `--pause` and `--flash` change no letters, stars, record or owed blink.
 - A logbook's JSON always reads back the same, and is never refused as impossible.
 - A save writes the whole logbook that it's given, all at once and through to the disk. It's noted as failed just when it did fail.
-- A save only asks for a file to be replaced if it still has bytes that the run knows as its own. It adds none to those but the ones that it tried to write, and after a save that succeeds they're the only ones. Telling whether a failed save took effect is only tested.
+- A save only replaces a logbook in which it finds bytes that it's told are the run's own, and never takes anyone else's for its own. Keeping track of those bytes through a run, and telling whether a failed save took effect, are only tested.
 - The report only reads files.
 
 The proofs don't cover when saves happen, which logbook a save is given, which file it goes to, loading that file in the next run, or the lock.
