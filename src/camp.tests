@@ -1,5 +1,6 @@
 // These tests run the real main on a simulated machine, which has a disk and any number of
 // terminals.
+import file_details
 import io
 import json
 import sim
@@ -592,5 +593,78 @@ test "a blink's last change may be sent 124 ms late, but not 125" {
 
     wait(1s)
     expect bo.sees("send me a message") == is_seen
+  })
+}
+
+test "a message doesn't count if the terminal is too small to show the lamp" {
+  at_camp(() => {
+    var ann = ann_practicing()
+    ann.press("\r")
+    ann.process.resize(80, 1)
+    wait(3s)
+    ann.process.resize(80, 24)
+    wait(100ms)
+    expect ann.sees("The lamp was held up, so that message doesn't count.")
+    expect read_file(anns_file) == anns_logbook()
+  })
+}
+
+test "a folder in a logbook's place is a change, and quitting tries that save again, but a drill doesn't" {
+  at_camp(() => {
+    var ann = ann_practicing()
+    expect report().contains("S as I 3")
+    scenarios.remove_file(anns_file)
+    scenarios.main_host().run_function(() => io.make_folders("/camp/.flashlight/ANN.logbook"))
+    ann.copy_perfectly()
+    expect ann.sees(changed_notice)
+
+    scenarios.main_host().run_function(() => io.remove("/camp/.flashlight/ANN.logbook"))
+    ann.press("{ann.read_message("\t")}\r")
+    expect ann.sees("That was a drill") and ann.sees(changed_notice)
+    expect read_file(anns_file) is none
+
+    _ = ann.quit(0)
+    expect report().starts_with("ANN: letters 7, pause 6, stars 2, copies 5\n")
+  })
+}
+
+test "the folder may be a link, and the report ignores a logbook that's named in small letters" {
+  at_camp(() => {
+    write_file("books/ANN.logbook", anns_logbook())
+    scenarios.main_host().run_function(() => file_details.make_symlink("books", "troop"))
+    var ann = Tent.new("--scout ann --logbooks troop")
+    ann.copy_perfectly()
+    _ = ann.quit()
+
+    write_file("books/bo.logbook", read_file("books/ANN.logbook") else panic("it's missing"))
+    lines = report("--logbooks troop").lines()
+    expect lines[0] == "ANN: letters 7, pause 6, stars 2, copies 5"
+    expect lines[1..].all(line => line.starts_with("  "))
+  })
+}
+
+test "without HOME, the folder of logbooks has to be named" {
+  run_as_written()
+  scenarios.run(main.main, autostart: false, () => {
+    for arguments in ["--scout ann", "--report"] {
+      expect run_command(arguments)
+        == CommandResult { exit_code: 1, stderr: "flashlight: HOME: it isn't set\n" }
+    }
+
+    write_file("books/ANN.logbook", anns_logbook())
+    expect report("--logbooks books").starts_with("ANN: letters 7, pause 7, stars 1, copies 4\n")
+  })
+}
+
+test "a file that's named as the folder of logbooks is refused, and left as it is" {
+  (arguments, refusal) = each(
+    ("--scout ann", "flashlight: can't lock ANN's logbook: notes: it isn't a folder\n"),
+    ("--report", "flashlight: notes: it isn't a folder\n"),
+  )
+  at_camp(() => {
+    write_file("notes", "Bring a torch.")
+    expect run_command("{arguments} --logbooks notes")
+      == CommandResult { exit_code: 1, stderr: refusal }
+    expect read_file("notes") == "Bring a torch."
   })
 }

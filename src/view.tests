@@ -981,3 +981,30 @@ test "no keys, waits or sizes break the screen" (
     expect not (learner.app.stage is :copying(_, _) and learner.app.playback is none)
   }
 }
+
+test "pasted text isn't part of a copy, and doesn't stop the message" {
+  var learner = Learner.new()
+  for keys in ["\r", "t", "\x1b[200~tea\r\x1b[201~", "e"] { learner.press(keys) }
+  expect learner.frame.text().lines().any(line => line.trim() == "T E _")
+  expect learner.sees("Watch the lamp") and not learner.watch().is_empty()
+}
+
+test "Space starts a replay again from its first flash, and Esc goes back to the same marks" {
+  var learner = Learner.new()
+  learner.press("\r")
+  whole_message = learner.glimpses()
+  learner.press("{learner.message()}\r")
+  marks = learner.frame.text()
+  expect learner.sees("You copied") and learner.sees("★ ☆ ☆ ☆")
+
+  learner.press(" ")
+  learner.stall_at_change(3, 0s)  // The second flash ends, on time.
+  learner.press(" ")
+  expect learner.glimpses() == whole_message and whole_message[0] == :dark(1s)
+
+  learner.press(" ")
+  learner.wait(1100ms)
+  expect learner.sees("████")
+  learner.press("\x1b")
+  expect learner.frame.text() == marks
+}
