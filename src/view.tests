@@ -1,182 +1,19 @@
-// A Session runs the view with no terminal.
 import system { FakeDisk }
-import extra/tui { Frame }
 import ./copies
 import ./logbook { Logbook }
 import ./logbook_files { Name }
 import ./marking { Verdict }
+import ./screens/learner {
+  Glimpse, Learner, ann_with_star, learner_with_new_letter, scout_who_splits,
+}
 
 with Fs, Disk, FileInfo, FileControl = FakeDisk.new(), Delivery = delivery.Tracker.new()
-
-type Learner {
-  app: App,
-  scout: Scout? = none,
-  session: ui.Session,
-  frame: Frame,
-  now: Duration = 0s,
-}
-
-fn Learner.new(
-  letters: progress.LetterCount = 3,
-  seed: u64 = 1,
-  size: (Int, Int) = (80, 24),
-  timing: lamp.Timing = lamp.Timing { short_flash: 250, pause: 12 },
-) -> Learner {
-  app = App.new(Logbook.blank(letters, timing.pause, timing.short_flash), seed)
-  var learner = Learner { app, session: ui.Session.new(size), frame: Frame.new(size) }
-  learner.render()
-  learner
-}
-
-// A scout who comes back after making these copies.
-fn Learner.returning(
-  name: Str,
-  letters: progress.LetterCount,
-  made: [Review],
-  size: (Int, Int),
-) -> Learner {
-  book = copies.logbook_after(letters, made)
-  var learner = Learner {
-    app: App.new(book, 1),
-    scout: Scout.new("books", Name.read(name) else panic("not a name"), book, none),
-    session: ui.Session.new(size),
-    frame: Frame.new(size),
-  }
-
-  learner.render()
-  learner
-}
-
-// Runs the view, and sends its frame to the terminal, which takes this long.
-fn Learner.render(edit self, time_to_send: Duration = 0s) {
-  @run_view()
-  Delivery.begin_write()
-  @session.advance(time_to_send)
-  Delivery.end_write()
-  if Delivery.has_receipt() { @run_view() }
-}
-
-fn Learner.run_view(edit self) {
-  edit app = @app
-  edit scout = @scout
-  edit now = @now
-  @frame = @session.render((edit provider) => with ui.View = edit provider {
-    now = ui.elapsed()
-    show(edit app, edit scout)
-  })
-}
-
-fn Learner.press(edit self, keys: Str) {
-  @session.send_keys(keys)
-  @render()
-}
-
-// Presses Ctrl-Z and comes back. A Session can't be resumed, so a new one takes over. Its clock
-// starts where the old one stopped, as the real one does.
-fn Learner.suspend(edit self) {
-  @press("\x1a")
-  @session = ui.Session.new((@frame.columns, @frame.rows))
-  @session.advance(@now)
-  @render()
-}
-
-fn Learner.sees(self, text: Str) -> Bool { @frame.text().contains(text) }
-
-type Glimpse = lit(Duration) | dark(Duration)
-
-// Waits for the lamp to finish, and returns what was on the screen until then.
-fn Learner.glimpses(edit self) -> List<Glimpse> {
-  var seen = List<Glimpse>()
-  while @session.next_timeout() is some(wait) {
-    seen.push(if @sees("████") { :lit(wait) } else { :dark(wait) })
-    @session.advance(wait)
-    @render()
-  }
-
-  seen
-}
-
-// Waits for the lamp to finish, and returns how long each flash was on the screen.
-fn Learner.watch(edit self) -> List<Duration> {
-  @glimpses().filter_map(seen => if seen is :lit(length) { length } else { none })
-}
-
-// Lets this much time pass, with each timer on time.
-fn Learner.wait(edit self, time: Duration) {
-  var left = time
-  while left > 0ms {
-    step = min(@session.next_timeout() else left, left)
-    @session.advance(step)
-    @render()
-    left -= step
-  }
-}
-
-// Watches until one of the lamp's changes, on or off, which `choice` picks. That one is sent late,
-// and `awake` is how much of the delay comes after the program has woken for it.
-fn Learner.stall_at_change(edit self, choice: Size, late: Duration, awake: Duration = 0s) {
-  playing = @app.playback else panic("nothing is being sent")
-  pulses = playing.transmission.letters.flat_map(sent => sent.pulses)
-  pulse = pulses[choice / 2 % pulses.size]
-  due = if choice % 2 == 0 { pulse.on } else { pulse.off }
-  @wait(Duration.from_ms(due - 1))
-  @session.advance(1ms + late - awake)
-  @render(awake)
-}
-
-// When the last flash of what's being sent ends.
-fn Learner.last_flash_end(self) -> lamp.Millis {
-  playing = @app.playback else panic("nothing is being sent")
-  playing.transmission.letters[playing.transmission.letters.size - 1].end
-}
-
-// The letters of the message that's being sent.
-fn Learner.message(self) -> Text {
-  playing = @app.playback else panic("nothing is being sent")
-  playing.transmission.letters.map(sent => sent.letter.name).join("")
-}
-
-// Watches the letter that a run begins by blinking, if it has one.
-fn Learner.see_newest_letter(edit self) {
-  if @app.unseen is none { return }
-  @press("\r")
-  _ = @watch()
-}
-
-fn Learner.copy_perfectly(edit self) {
-  @press("\r")
-  _ = @watch()
-  @press("{@message()}\r")
-}
-
-// Asks for a message and keeps up with it, but types nothing for these letters.
-fn Learner.copy_missing(edit self, missed: [Letter]) {
-  @press("\r")
-  playing = @app.playback else panic("nothing is being sent")
-  for sent in playing.transmission.letters {
-    @wait(playing.started + Duration.from_ms(sent.end + 400) - @now)
-    if not missed.has(sent.letter) { @press(sent.letter.name) }
-  }
-
-  @press("\r")
-}
 
 fn Learner.miss_until_weak(edit self, letters: [Letter]) {
   while not letters.all(letter => @app.record.weak_letters().has(letter)) {
     @see_newest_letter()
     @copy_missing(letters)
   }
-}
-
-// Asks for thirty messages, and stops each of them.
-fn Learner.sample_messages(edit self) -> List<Text> {
-  @see_newest_letter()
-  List.filled_by(30, _ => {
-    @press("\r")
-    message = @message()
-    @press("\x1b")
-    message
-  })
 }
 
 test "the first screen shows the first letters, and nothing flashes until it's asked to" {
@@ -304,11 +141,10 @@ test "the screen shows every flash and every dark of a message for its time" (
   var learner = Learner.new(letters, seed, timing: timing)
   learner.see_newest_letter()
   learner.press("\r")
-  playing = learner.app.playback else panic("nothing is being sent")
   short = Duration.from_ms(timing.short_flash)
   word_pause = Duration.from_ms(timing.short_flash * timing.pause * 7 / 3)
   var expected = List<Glimpse>()
-  for sent in playing.transmission.letters {
+  for sent in learner.playing().transmission.letters {
     pause = if expected.is_empty() {
       1s
     } else if sent.starts_word {
@@ -398,21 +234,6 @@ test "a new letter is shown and blinked before any message has it" {
   expect learner.watch() == [750ms, 250ms] and learner.sees("A • –      N – •")
   learner.press("\r")
   expect learner.message().contains("n")
-}
-
-// The learner has just been told about N.
-fn learner_with_new_letter() -> Learner {
-  var learner = Learner.new()
-  for _ in 0..4 { learner.copy_perfectly() }
-  learner
-}
-
-// Presses Enter, and expects N to be blinked. The next Enter has to send a message that has it.
-fn Learner.expect_blink_then_message(edit self) {
-  @press("\r")
-  expect @watch() == [750ms, 250ms] and @sees("A • –      N – •")
-  @press("\r")
-  expect @app.stage is :copying(:ordinary, _) and @message().contains("n")
 }
 
 test "going to the chart with Esc doesn't skip a new letter's blink" {
@@ -622,8 +443,7 @@ type Sending = message | drill | blink
 // Asks for this, and returns how many times the lamp will change.
 fn Learner.ask_for(edit self, sending: Sending) -> Int {
   @press(if sending is :drill { "\t" } else { "\r" })
-  playing = @app.playback else panic("nothing is being sent")
-  2 * playing.transmission.letters.sum(sent => sent.pulses.size)
+  2 * @playing().transmission.letters.sum(sent => sent.pulses.size)
 }
 
 test "wherever a stall falls, what's sent is dropped just when a change is half a short flash late" (
@@ -725,21 +545,9 @@ test "a report that's too long for the screen scrolls" {
   expect learner.sees("{last} Missed")
 }
 
-// The words of the message that's being sent.
-fn Learner.words(self) -> List<Text> {
-  playing = @app.playback else panic("nothing is being sent")
-  var words = List<Text>()
-  for sent in playing.transmission.letters {
-    if sent.starts_word { words.push("") }
-    words[words.size - 1].add(sent.letter.name)
-  }
-
-  words
-}
-
 // Types an answer 400 ms after the end of each word, and then has the copy checked.
 fn Learner.answer_words(edit self, answers: [Text]) {
-  playing = @app.playback else panic("nothing is being sent")
+  playing = @playing()
   letters = playing.transmission.letters
   var answered = 0
   for at, sent in letters {
@@ -760,10 +568,6 @@ fn Learner.pauses(edit self) -> List<Duration> {
 fn Learner.verdicts(self) -> List<Verdict> {
   :reviewing(marked, _) = @app.stage else panic("there's no marked copy")
   marked.marks.map(mark => mark.verdict)
-}
-
-fn ann_with_star() -> Learner {
-  Learner.returning("ann", 7, copies.by_ann_with_star(), (80, 24))
 }
 
 const drill_news = "That was a drill, so it doesn't count."
@@ -817,12 +621,6 @@ test "each drill is drawn afresh" {
   }
 }
 
-// This scout has six letters, pause 6 and a star. They've split A twice, and run TE together twice.
-fn scout_who_splits(size: (Int, Int) = (80, 24)) -> Learner {
-  muddled = copies.copied("item in a tin", "i . n m i n et t i n")
-  Learner.returning("bo", 6, [muddled, muddled, copies.copied("mint", "m i n t")], size)
-}
-
 test "a side of two letters is one word, whose letters can run together" {
   var bo = scout_who_splits()
   before = bo.app.logbook()
@@ -871,13 +669,13 @@ test "after a drill is held up, Enter sends an ordinary message" {
 
 test "a drill never has a letter that hasn't been introduced" {
   var made = List.filled(3, copies.copied("sit", "h i t"))
-  var ann = Learner.returning("ann", 7, made, (80, 24))
+  var ann = Learner.returning("ann", 7, made)
   ann.press("\t")
   expect not ann.sees("tab") and ann.watch().is_empty()
 
   made.push(copies.copied("tent", "e e n e"))
-  expect Learner.returning("ann", 9, made, (80, 24)).sees("tab drill T/E")
-  expect Learner.returning("ann", 10, made, (80, 24)).sees("tab drill S/H")
+  expect Learner.returning("ann", 9, made).sees("tab drill T/E")
+  expect Learner.returning("ann", 10, made).sees("tab drill S/H")
 }
 
 test "a drill waits for the end of a new letter's blink" {
@@ -894,9 +692,6 @@ test "a drill waits for the end of a new letter's blink" {
   expect not ann.sees("tab") and ann.watch() == [750ms, 750ms, 750ms]
   expect ann.sees("tab drill S/I")
 }
-
-// Whether this is on the screen, even if it's split between two rows.
-fn Learner.reads(self, text: Str) -> Bool { @frame.text().words().list().join(" ").contains(text) }
 
 // Asks for messages until one has a T, and reads just its first T as E.
 fn Learner.read_t_as_e(edit self) {
