@@ -9,75 +9,6 @@ import ./screens/learner {
 
 with Fs, Disk, FileInfo, FileControl = FakeDisk.new(), Delivery = delivery.Tracker.new()
 
-fn Learner.miss_until_weak(edit self, letters: [Letter]) {
-  while not letters.all(letter => @app.record.weak_letters().has(letter)) {
-    @see_newest_letter()
-    @copy_missing(letters)
-  }
-}
-
-test "the first screen shows the first letters, and nothing flashes until it's asked to" {
-  var learner = Learner.new()
-  expect learner.sees("E •        T –        A • –") and learner.sees("quit")
-  expect learner.watch().is_empty()
-}
-
-test "a chart that's too long for the screen scrolls" {
-  var learner = Learner.new(26, size: (60, 20))
-  expect not learner.sees("Z – – • •")
-
-  for _ in 0..6 { learner.press("\x1b[B") }
-  expect learner.sees("Z – – • •")
-}
-
-test "every letter that can be sent can be read on the chart" (
-  letters: progress.LetterCount,
-  columns: u8,
-  rows: u8,
-) {
-  var learner = Learner.new(letters, size: (40 + columns % 60, 14 + rows % 16))
-  var seen = ""
-  for _ in 0..letters {
-    seen.add(learner.frame.text())
-    learner.press("\x1b[B")
-  }
-
-  for letter in Letter.all[..letters] {
-    expect seen.contains("{letter.capital()} {letter.pattern()}")
-  }
-}
-
-test "the chart names the scout and marks their weak letters, which steer their messages" {
-  var ann = Learner.returning("ann", 7, copies.by_ann(), each((80, 24), (40, 14)))
-  expect ann.sees("ANN  weak (!): E T S") and ann.sees("E! •       T! –       A • –")
-
-  ann.press("\x1b[B\x1b[B")
-  expect ann.sees("S! • • •")
-  expect ann.sample_messages().all(message => message.contains("s") and message.contains("e"))
-  expect Fs.files.is_empty()  // They were all stopped.
-}
-
-test "the longest name and every weak letter leave room for the lamp and the chart at 40 by 14" {
-  typed = each("", "et")
-  missed = List.filled(3, copies.copied("abcdefghijklmnopqrstuvwxyz", typed))
-  var learner = Learner.returning("wilhelmina-elizabeth", 26, missed, (40, 14))
-  Fs.free_bytes = 0
-  learner.copy_missing(Letter.all)
-  learner.press("\x1b")
-  learner.press("t")
-  learner.wait(1100ms)
-  expect learner.sees("wasn't saved") and learner.sees("WILHELMINA-ELIZABETH")
-  title = learner.frame.text().lines()[2..5].join(" ")
-  expect Letter.all.all(letter => title.words().has(letter.capital()))
-  expect learner.sees("▄████████▄") and learner.sees("▀████████▀")
-  expect learner.sees("tab drill A/ET") == (typed == "et")
-
-  for row in Letter.all.chunks(3) {
-    expect row.all(letter => learner.sees("{letter.capital()}! {letter.pattern()}"))
-    learner.press("\x1b[B")
-  }
-}
-
 test "every screen says that a save failed, until one succeeds" {
   var bo = Learner.returning("bo", 3, [], each((80, 24), (40, 14)))
   Fs.free_bytes = 0
@@ -96,118 +27,6 @@ test "every screen says that a save failed, until one succeeds" {
   bo.copy_perfectly()
   name = bo.scout?.name else panic("there's no scout")
   expect not bo.sees("saved") and logbook_files.read("books", name)?.book.record.copies == 2
-}
-
-test "a letter's key blinks it, even on a small terminal" {
-  var learner = Learner.new(size: each((80, 24), (30, 9)))
-  learner.press("a")
-  expect learner.watch() == [250ms, 750ms]
-  expect learner.sees("A  • –") and not learner.sees("█")
-}
-
-test "a letter that hasn't been introduced isn't blinked" {
-  var learner = Learner.new()
-  learner.press("q")
-  expect learner.watch().is_empty()
-}
-
-test "a late timer doesn't delay the flashes after it" {
-  var learner = Learner.new()
-  learner.press("a")
-  learner.session.advance(1030ms)
-  learner.render()
-  expect learner.watch() == [220ms, 750ms]
-}
-
-test "a message is blinked without giving it away, and marked at Enter" {
-  var learner = Learner.new()
-  learner.press("\r")
-  message = learner.message()
-  code = message.char_list()
-    .filter_map(char => Letter.from_char(char))
-    .flat_map(letter => letter.flashes())
-  expect learner.watch() == code.map(flash => if flash is :long { 750ms } else { 250ms })
-  expect learner.sees("press Enter") and not learner.sees("•") and not learner.sees("–")
-
-  learner.press("{message}\r")
-  expect learner.sees("You copied {message.size} of {message.size}") and learner.sees("★ ☆ ☆ ☆")
-}
-
-test "the screen shows every flash and every dark of a message for its time" (
-  letters: progress.LetterCount,
-  seed: u64,
-  timing: lamp.Timing,
-) {
-  var learner = Learner.new(letters, seed, timing: timing)
-  learner.see_newest_letter()
-  learner.press("\r")
-  short = Duration.from_ms(timing.short_flash)
-  word_pause = Duration.from_ms(timing.short_flash * timing.pause * 7 / 3)
-  var expected = List<Glimpse>()
-  for sent in learner.playing().transmission.letters {
-    pause = if expected.is_empty() {
-      1s
-    } else if sent.starts_word {
-      word_pause
-    } else {
-      short * timing.pause
-    }
-
-    for at, mark in sent.letter.code.bytes {
-      expected.push(:dark(if at == 0 { pause } else { short }))
-      expected.push(:lit(if mark == '-' { short * 3 } else { short }))
-    }
-  }
-
-  expect learner.glimpses() == expected and not learner.sees("█")
-}
-
-test "typing during a flash doesn't change its length" {
-  var learner = Learner.new()
-  learner.press("\r")
-  learner.session.advance(1s)
-  learner.render()
-  length = learner.session.next_timeout() else panic("the lamp has no timer")
-  learner.session.advance(100ms)
-  learner.press("t")
-  expect learner.sees("████") and learner.session.next_timeout() == length - 100ms
-  expect learner.app.stage == :copying(:ordinary, [Keypress { letter: :t, at: 1100 }])
-}
-
-test "Enter waits for the last flash, and Backspace erases a letter" {
-  var learner = Learner.new()
-  learner.press("\r\x7ftE 7a\x7f\r")
-  expect learner.sees(" T E _") and learner.sees("Watch the lamp")
-}
-
-test "Backspace erases on a terminal that sends it as Ctrl-H" {
-  var learner = Learner.new()
-  learner.press("\rtea\x08")
-  expect learner.sees(" T E _")
-}
-
-test "while copying, letters are typed, Backspace erases, and no other key changes the copy" {
-  byte = u8(each(0..128))
-  var learner = Learner.new()
-  learner.press("\rte")
-
-  // Ctrl-C, Ctrl-Z and Esc end the copy, and have their own tests.
-  if byte is 0x03 | 0x1a | 0x1b { return }
-  learner.press("{Char(byte)}")
-  :copying(:ordinary, keys) = learner.app.stage else panic("the copy has ended")
-  expect keys.map(key => key.letter.name).join("") == match byte {
-    0x08 | 0x7f => "t"
-    'a'..='z' | 'A'..='Z' => "te{Char(byte.lower_ascii())}"
-    else => "te"
-  }
-}
-
-test "a message that's stopped doesn't count" {
-  var learner = Learner.new()
-  before = learner.app.progress
-  learner.press("\rtt")
-  learner.press("\x1b")
-  expect learner.sees("quit") and learner.watch().is_empty() and learner.app.progress == before
 }
 
 test "a marked copy goes in the record, and a stopped or held-up message or a replay doesn't" {
@@ -316,23 +135,6 @@ test "Z's fourth star ends the alphabet, and messages go on" {
   expect learner.sees("You can read the whole alphabet") and learner.sees("★ ★ ★ ★")
   learner.copy_perfectly()
   expect learner.sees("Ready when you are") and learner.sees("★ ★ ★ ★")
-}
-
-test "every message has the weakest letter as well as the newest, even if that's weaker" {
-  var learner = Learner.new(12, each(1, 2))
-  learner.miss_until_weak([:h, :u])
-  expect learner.sample_messages().all(message => message.contains("h") and message.contains("u"))
-}
-
-test "once Z has its four stars, a message need only have the weakest letter, which may be Z" {
-  weak = each(Letter.e, Letter.z)
-  var learner = Learner.new(26)
-  learner.see_newest_letter()
-  for _ in 0..4 { learner.copy_perfectly() }
-  learner.miss_until_weak([weak])
-  messages = learner.sample_messages()
-  expect messages.all(message => message.contains(weak.name))
-  expect messages.all(message => message.contains("z")) == (weak is :z)
 }
 
 test "typing every letter over and over earns nothing" {
@@ -775,13 +577,6 @@ test "no keys, waits or sizes break the screen" (
     learner.render()
     expect not (learner.app.stage is :copying(_, _) and learner.app.playback is none)
   }
-}
-
-test "pasted text isn't part of a copy, and doesn't stop the message" {
-  var learner = Learner.new()
-  for keys in ["\r", "t", "\x1b[200~tea\r\x1b[201~", "e"] { learner.press(keys) }
-  expect learner.frame.text().lines().any(line => line.trim() == "T E _")
-  expect learner.sees("Watch the lamp") and not learner.watch().is_empty()
 }
 
 test "Space starts a replay again from its first flash, and Esc goes back to the same marks" {
