@@ -19,6 +19,8 @@ pub data Learner { app: App, scout: Scout?, session: ui.Session, frame: Frame, n
 
 // ---- Starting a run
 
+const first_timing = Timing { short_flash: 250, pause: 12 }
+
 // With a name, this is a scout, whose logbook is saved in the folder "books".
 pub fn Learner.from_logbook(
   book: Logbook,
@@ -43,7 +45,7 @@ pub fn Learner.new(
   letters: LetterCount = 3,
   seed: u64 = 1,
   size: (Int, Int) = (80, 24),
-  timing: Timing = Timing { short_flash: 250, pause: 12 },
+  timing: Timing = first_timing,
 ) -> Learner {
   Learner.from_logbook(Logbook.blank(letters, timing.pause, timing.short_flash), none, seed, size)
 }
@@ -59,8 +61,8 @@ pub fn Learner.returning(
 }
 
 // The learner has just been told about N.
-pub fn learner_with_new_letter() -> Learner {
-  var learner = Learner.new()
+pub fn learner_with_new_letter(timing: Timing = first_timing) -> Learner {
+  var learner = Learner.new(timing: timing)
   for _ in 0..4 { learner.copy_perfectly() }
   learner
 }
