@@ -1,87 +1,18 @@
-// These tests run the real main on a simulated machine, which has a disk and any number of
-// terminals.
+// These tests run the real main on a simulated machine.
 import file_details
 import io
 import json
 import sim
-import extra/tui
-import server/scenarios { CommandResult, HostProcess, read_file, run_command, wait, write_file }
+import server/scenarios { CommandResult, read_file, run_command, wait, write_file }
 import ./copies
 import ./main
-import ./morse { Letter }
+import ./camp/tent {
+  Tent, ann_practicing, anns_file, anns_logbook, at_camp, logbook_of_twenty, report,
+}
 
 with scenarios
 
-fn at_camp(scene: fn()) {
-  run_as_written()
-  scenarios.run(main.main, autostart: false, settings: ["HOME=/camp"], scene)
-}
-
-// A run of the program, and what's on its screen.
-type Tent { process: HostProcess, pane: tui.Pane, bytes_drawn: Size = 0 }
-
-fn Tent.new(arguments: Str) -> Tent {
-  process = scenarios.start_command(arguments, has_terminal: true)
-  wait(200ms)
-  Tent { process, pane: tui.Pane.new(80, 24, 0) }
-}
-
-fn Tent.sees(edit self, text: Str) -> Bool {
-  output = @process.terminal_output()
-  _ = @pane.push(output.bytes[@bytes_drawn..])
-  @bytes_drawn = output.size
-  @pane.frame(0).text().contains(text)
-}
-
-fn Tent.press(self, keys: Str) {
-  @process.type_text(keys)
-  wait(100ms)
-}
-
-// Asks for a message with this key, and reads it from the lamp. Its short flashes have to last 200
-// to 250 ms.
-fn Tent.read_message(edit self, key: Str = "\r") -> Text {
-  @press(key)
-  var seen = ""
-  while not @sees("check my copy") {
-    expect @sees("type each letter")
-    seen.add(if @sees("████") { "#" } else { " " })
-    wait(100ms)
-  }
-
-  groups = seen.split_text("     ").filter(group => not group.is_blank())
-  codes =
-    groups.map(group => group.words().map(lit => if lit.size < 5 { "." } else { "-" }).join(""))
-  codes
-    .map(
-      code => Letter.all.first_where(letter => letter.code == code)?.name else panic("not a letter")
-    )
-    .join("")
-}
-
-fn Tent.copy_perfectly(edit self) { @press("{@read_message()}\r") }
-
-fn Tent.watch_new_letter(edit self, letter: Letter) {
-  @press("\r")
-  expect @sees("This is your new letter, {letter.capital()}")
-  wait(5s)
-  expect @sees("send me a message")
-}
-
-// Presses Esc until it ends with this code, and returns the command that it gives to carry on with.
-fn Tent.quit(self, code: Int = 0) -> Text {
-  @press("\x1b")
-  if @process.exit_code() is none { @press("\x1b") }
-  expect @process.wait_for_exit(1s) == code
-  (_, command) = @process.stdout().cut_text("To carry on next time: ")
-  (command else panic("there's no carry-on line")).trim()
-}
-
-fn report(arguments: Str = "") -> Text {
-  printed = run_command("--report {arguments}")
-  expect printed.exit_code == 0 and printed.stderr == ""
-  printed.stdout
-}
+const changed_notice = "Your logbook wasn't saved: it changed while you were practicing"
 
 test "a scout comes back to their stars after a kill, and to a blink only while it's owed" {
   at_camp(() => {
@@ -107,14 +38,14 @@ test "a scout comes back to their stars after a kill, and to a blink only while 
 test "a returning scout's --pause and --flash are saved with their next copy, and --letters is refused" {
   at_camp(() => {
     saved = json.encode(copies.logbook_after(7, copies.by_ann()))
-    write_file("/camp/.flashlight/ANN.logbook", saved)
+    write_file(anns_file, saved)
 
     for arguments in ["--scout ann --letters 9", "--scout ../ann", "--scout 7up"] {
       expect run_command(arguments) is CommandResult { exit_code: 2, stdout: "", .. }
     }
 
     expect Tent.new("--scout ann --pause 9 --flash 200").quit() == "flashlight --scout ANN"
-    expect read_file("/camp/.flashlight/ANN.logbook") == saved
+    expect read_file(anns_file) == saved
 
     var ann = Tent.new("--scout ann --pause 9 --flash 200")
     expect ann.sees("ANN  weak (!): E T S")
@@ -136,8 +67,7 @@ test "a returning scout's --pause and --flash are saved with their next copy, an
 
 test "drills leave a logbook byte for byte as it was, and the next message counts" {
   at_camp(() => {
-    saved = json.encode(copies.logbook_after(7, copies.by_ann_with_star()))
-    write_file("/camp/.flashlight/ANN.logbook", saved)
+    write_file(anns_file, anns_logbook())
     expect report().starts_with("ANN: letters 7, pause 7, stars 1, copies 4\n")
     expect report().ends_with("  mix-ups: S as I 3, TE as N 2\n")
 
@@ -147,11 +77,11 @@ test "drills leave a logbook byte for byte as it was, and the next message count
     first = ann.read_message("\t")
     ann.press("iiiiii\r")
     expect ann.sees("You copied {first.count("i")} of 6") and ann.sees("doesn't count")
-    expect read_file("/camp/.flashlight/ANN.logbook") == saved
+    expect read_file(anns_file) == anns_logbook()
 
     ann.press("{ann.read_message("\t")}\r")
     expect ann.sees("You copied 6 of 6") and ann.sees("pause 7   ★ ☆ ☆ ☆")
-    expect read_file("/camp/.flashlight/ANN.logbook") == saved
+    expect read_file(anns_file) == anns_logbook()
 
     ann.copy_perfectly()
     expect report().starts_with("ANN: letters 7, pause 6, stars 2, copies 5\n")
@@ -310,23 +240,8 @@ test "whatever fails during a save, the logbook opens with the last good save, a
     expect lines == "BO: letters 3, pause 5, stars 2, copies 2\n"
       or (lines == "BO: letters 3, pause 6, stars 1, copies 1\n" and not seems_saved)
     expect Tent.new("--scout bo").quit() == "flashlight --scout BO"
-    expect read_file("/camp/.flashlight/ANN.logbook") == saved
+    expect read_file(anns_file) == saved
   })
-}
-
-const anns_file = "/camp/.flashlight/ANN.logbook"
-const changed_notice = "Your logbook wasn't saved: it changed while you were practicing"
-
-fn anns_logbook() -> Text {
-  json.encode(copies.logbook_after(7, copies.by_ann_with_star()))
-}
-
-fn logbook_of_twenty() -> Text { json.encode(copies.logbook_after(20, [])) }
-
-fn ann_practicing() -> Tent {
-  write_file(anns_file, anns_logbook())
-  expect report().starts_with("ANN: letters 7, pause 7, stars 1, copies 4\n")
-  Tent.new("--scout ann")
 }
 
 test "a logbook that's put in during practice is left as it is, even a damaged one" {
@@ -613,12 +528,13 @@ test "a folder in a logbook's place is a change, and quitting tries that save ag
   at_camp(() => {
     var ann = ann_practicing()
     expect report().contains("S as I 3")
+    anns_path: Path = "/camp/.flashlight/ANN.logbook"
     scenarios.remove_file(anns_file)
-    scenarios.main_host().run_function(() => io.make_folders("/camp/.flashlight/ANN.logbook"))
+    scenarios.main_host().run_function(() => io.make_folders(anns_path))
     ann.copy_perfectly()
     expect ann.sees(changed_notice)
 
-    scenarios.main_host().run_function(() => io.remove("/camp/.flashlight/ANN.logbook"))
+    scenarios.main_host().run_function(() => io.remove(anns_path))
     ann.press("{ann.read_message("\t")}\r")
     expect ann.sees("That was a drill") and ann.sees(changed_notice)
     expect read_file(anns_file) is none

@@ -1,6 +1,6 @@
 import ./copies
 
-fn anns_logbook() -> Logbook { copies.logbook_after(7, copies.by_ann()[..2]) }
+fn after_two_copies() -> Logbook { copies.logbook_after(7, copies.by_ann()[..2]) }
 
 // Later versions have to go on reading this.
 const saved: Text = `{"progress":{"letters":7,"pause":7,"stars":0,"shaky":["s"]},"short_flash":250,`
@@ -11,8 +11,8 @@ const saved: Text = `{"progress":{"letters":7,"pause":7,"stars":0,"shaky":["s"]}
   + `{"sent":["t","e"],"typed":["n"]}],[{"sent":["s"],"typed":["i"]}]]}}`
 
 test "a saved logbook opens as it was" {
-  expect json.encode(anns_logbook()) == saved
-  expect json.decode_saved<Logbook>(saved) == anns_logbook()
+  expect json.encode(after_two_copies()) == saved
+  expect json.decode_saved<Logbook>(saved) == after_two_copies()
 }
 
 test "a logbook that's cut short anywhere is refused" {
@@ -46,7 +46,7 @@ test "a logbook with a value that's impossible or missing is refused" {
 }
 
 test "a pause or a flash that's given replaces the saved one" {
-  var book = anns_logbook()
+  var book = after_two_copies()
   book.set_timing(none, 200)
   expect book.progress.pause == 7 and book.short_flash == 200
 
