@@ -52,14 +52,14 @@ pub type App {
     if @stage is :copying(_, _) { is_same_copy(old self, self) }
   }
 
-  // Only note_sent, which looks at the time, takes a change as sent. Anything else that's played
-  // starts from the beginning.
-  claim every method except [note_sent] {
-    if @playback is some(playing) and playing.sent != 0 {
+  // Only note_delivered, which looks at the time, takes a change as delivered. Anything else that's
+  // played starts from the beginning.
+  claim every method except [note_delivered] {
+    if @playback is some(playing) and playing.delivered != 0 {
       old @playback is some(before)
         and playing.transmission == before.transmission
         and playing.started == before.started
-        and playing.sent == before.sent
+        and playing.delivered == before.delivered
     }
   }
 
@@ -140,8 +140,8 @@ pub fn App.tick(edit self, now: Duration) {
         and @playback is some(moved)
         and moved.transmission == playing.transmission
         and moved.started == playing.started
-        and moved.shown == (now - playing.started).ms()
-        and moved.sent == playing.sent
+        and moved.position == (now - playing.started).ms()
+        and moved.delivered == playing.delivered
     }
   }
 
@@ -149,8 +149,8 @@ pub fn App.tick(edit self, now: Duration) {
   if edit @playback is some(playing) { playing.advance(now) }
 }
 
-// Call this when the lamp, as the last tick left it, has been sent to the terminal.
-pub fn App.note_sent(edit self, now: Duration) {
+// Call this when the lamp, as the last tick left it, has been delivered to the terminal.
+pub fn App.note_delivered(edit self, now: Duration) {
   claim if old @playback is some(playing) {
     if is_too_late(old self, now) {
       is_dropped(old self, self)
@@ -159,13 +159,13 @@ pub fn App.note_sent(edit self, now: Duration) {
         and @playback is some(moved)
         and moved.transmission == playing.transmission
         and moved.started == playing.started
-        and moved.shown == playing.shown
-        and moved.sent == playing.shown
+        and moved.position == playing.position
+        and moved.delivered == playing.position
     }
   }
 
   if @playback is some(playing) and playing.is_overdue(now) { @hold_up() }
-  if edit @playback is some(playing) { playing.note_sent() }
+  if edit @playback is some(playing) { playing.note_delivered() }
   if @is_introducing() and not @is_sending() { @unseen = none }
 }
 

@@ -11,10 +11,10 @@ spec fn has_blinked(state: App, letter: Letter) -> Bool {
   state.stage is :studying
     and playing.transmission.letters is [only]
     and only.letter == letter
-    and lamp.is_over(playing.transmission, playing.sent)
+    and lamp.is_over(playing.transmission, playing.delivered)
 }
 
-// A message or a new letter is being blinked, and its first unsent change is overdue.
+// A message or a new letter is being blinked, and its first undelivered change is overdue.
 spec fn is_too_late(state: App, now: Duration) -> Bool {
   playing = state.playback else return false
   (state.stage is :copying(_, _) or state.is_introducing()) and playing.is_overdue(now)
@@ -40,7 +40,7 @@ spec fn is_same_copy(before: App, after: App) -> Bool {
 spec fn has_marked_copy(before: App, after: App) -> Bool {
   before.stage is :copying(kind, keys)
     and before.playback is some(playing)
-    and lamp.is_over(playing.transmission, playing.sent)
+    and lamp.is_over(playing.transmission, playing.delivered)
     and after.stage is :reviewing(marked, change)
     and marked.transmission == playing.transmission
     and marked.keys == keys
@@ -80,7 +80,7 @@ spec fn is_good_copy(state: App) -> Bool {
 spec fn is_perfect_copy(state: App) -> Bool {
   :copying(_, keys) = state.stage else return false
   playing = state.playback else return false
-  lamp.is_over(playing.transmission, playing.sent)
+  lamp.is_over(playing.transmission, playing.delivered)
     and marking.is_perfect(playing.transmission.letters, keys)
 }
 

@@ -1,6 +1,6 @@
-// Tells the view when a frame has been sent to the terminal. The view's clock says when the program
-// woke, and it may stall between then and the write. A timer can't stand in for this, since it
-// comes a millisecond after the write, and only waits half a second for a write.
+// Tells the view when a frame has been delivered to the terminal. The view's clock says when the
+// program woke, and it may stall between then and the write. A timer can't stand in for this, since
+// it comes a millisecond after the write, and only waits half a second for a write.
 import screen_io { ScreenIo }
 import tasks
 
@@ -12,7 +12,7 @@ pub shared port Delivery = Tracker {
   take_receipt,
 }
 
-type Step = untracked | awaited | being_written | sent
+type Step = untracked | awaited | being_written | delivered
 
 pub type Tracker { step: Step }
 
@@ -26,19 +26,19 @@ fn Tracker.begin_write(edit self) {
 }
 
 fn Tracker.end_write(edit self) {
-  if @step is :being_written { @step = :sent }
+  if @step is :being_written { @step = :delivered }
 }
 
-fn Tracker.has_receipt(self) -> Bool { @step is :sent }
+fn Tracker.has_receipt(self) -> Bool { @step is :delivered }
 
-// Returns true once, after the tracked frame has been sent.
+// Returns true once, after the tracked frame has been delivered.
 fn Tracker.take_receipt(edit self) -> Bool {
   if not @has_receipt() { return false }
   @step = :untracked
   true
 }
 
-// Wraps the screen, and wakes `on_receipt` as soon as a tracked frame has been sent.
+// Wraps the screen, and wakes `on_receipt` as soon as a tracked frame has been delivered.
 pub data TrackedScreen { on_receipt: tasks.Notify }
 
 pub TrackedScreen is ScreenIo {

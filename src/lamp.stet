@@ -25,10 +25,17 @@ pub data Symbol { letter: Letter, starts_word: Bool }
 
 pub data Pulse { on: Millis, off: Millis }
 
-// A letter of a message, with the times of its flashes.
-pub data Sent { letter: Letter, starts_word: Bool, start: Millis, end: Millis, pulses: List<Pulse> }
+// A letter of a message, with the times at which its flashes are scheduled. The other tent *sends*
+// letters and messages, whereas a frame is *delivered* to the terminal.
+pub data SentLetter {
+  letter: Letter,
+  starts_word: Bool,
+  start: Millis,
+  end: Millis,
+  pulses: List<Pulse>,
+}
 
-pub type Transmission { pub readonly timing: Timing, pub readonly letters: List<Sent> }
+pub type Transmission { pub readonly timing: Timing, pub readonly letters: List<SentLetter> }
   claim every sent in @letters { spells_its_letter(sent, @timing.short_flash) }
   claim if @letters.first() is some(first) { first.start == lead_in }
   claim every at in 1..@letters.size { follows_its_pause(@letters[at - 1], @letters[at], @timing) }
@@ -40,7 +47,7 @@ pub type Transmission { pub readonly timing: Timing, pub readonly letters: List<
 
 // The pulses are the letter's flashes, a long one is three times a short one, and the dark between
 // them is as long as a short one.
-spec fn spells_its_letter(sent: Sent, short: Int) -> Bool {
+spec fn spells_its_letter(sent: SentLetter, short: Int) -> Bool {
   flashes = sent.letter.flashes()
   pulses = sent.pulses
   pulses.size == flashes.size
@@ -54,7 +61,7 @@ spec fn spells_its_letter(sent: Sent, short: Int) -> Bool {
 }
 
 // The dark before a letter is the pause. Before a word it's 7/3 of that, to the millisecond.
-spec fn follows_its_pause(before: Sent, sent: Sent, timing: Timing) -> Bool {
+spec fn follows_its_pause(before: SentLetter, sent: SentLetter, timing: Timing) -> Bool {
   dark = sent.start - before.end
   pause = timing.pause * timing.short_flash
   if sent.starts_word { 3 * dark <= 7 * pause < 3 * (dark + 1) } else { dark == pause }
@@ -73,7 +80,7 @@ fn Timing.pause_before(self, symbol: Symbol) -> Millis {
   if symbol.starts_word { between_letters * 7 / 3 } else { between_letters }
 }
 
-fn schedule_letter(symbol: Symbol, start: Millis, timing: Timing) -> Sent {
+fn schedule_letter(symbol: Symbol, start: Millis, timing: Timing) -> SentLetter {
   claim spells_its_letter(result, timing.short_flash)
   claim result.letter == symbol.letter and result.starts_word == symbol.starts_word
   claim result.start == start
@@ -88,7 +95,7 @@ fn schedule_letter(symbol: Symbol, start: Millis, timing: Timing) -> Sent {
     pulses.push(Pulse { on, off: end })
   }
 
-  Sent { letter: symbol.letter, starts_word: symbol.starts_word, start, end, pulses }
+  SentLetter { letter: symbol.letter, starts_word: symbol.starts_word, start, end, pulses }
 }
 
 pub fn Transmission.new(message: [Symbol], timing: Timing) -> Transmission {
@@ -97,7 +104,7 @@ pub fn Transmission.new(message: [Symbol], timing: Timing) -> Transmission {
     sent.letter == message[at].letter and sent.starts_word == message[at].starts_word
   }
 
-  var letters = List<Sent>()
+  var letters = List<SentLetter>()
   for symbol in message {
     start = if letters.last() is some(last) {
       last.end + timing.pause_before(symbol)

@@ -70,7 +70,7 @@ proof fn stands_alone(transmission: Transmission, at: Int, index: Int) {
   }
 }
 
-spec fn is_in_order(sent: Sent, short: Int) -> Bool {
+spec fn is_in_order(sent: SentLetter, short: Int) -> Bool {
   sent.start < sent.end and every index, pulse in sent.pulses {
     sent.start <= pulse.on
       and pulse.off <= sent.end
@@ -78,7 +78,7 @@ spec fn is_in_order(sent: Sent, short: Int) -> Bool {
   }
 }
 
-proof fn pulses_in_order(sent: Sent, short: Int) {
+proof fn pulses_in_order(sent: SentLetter, short: Int) {
   require spells_its_letter(sent, short) and short > 0
   claim is_in_order(sent, short)
 }

@@ -46,7 +46,7 @@ const default_flash = 250
 // How long the program has to finish after a signal such as SIGTERM.
 const time_to_stop = 5s
 
-// The view runs again as soon as a change of the lamp has been sent, to see how late that was.
+// The view runs again as soon as a change of the lamp has been delivered, to see how late that was.
 fn run_view(edit state: Practice) -> ui.Ending {
   on_receipt = tasks.Notify.new()
   options = ui.Options { redraw_on: on_receipt, frame_interval: 0s }

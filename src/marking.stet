@@ -4,7 +4,7 @@
 // first reading is taken unless the second has fewer mistakes.
 part marking_rules, mistake_rules, prompt_rules
 
-import ./lamp { Millis, Sent }
+import ./lamp { Millis, SentLetter }
 import ./morse { Letter }
 import ./slip
 
@@ -42,7 +42,7 @@ const unrelated_cost = 120
 const max_lag_cost = 70
 const lag_per_cost: Millis = 50
 
-pub fn mark_copy(sent: [Sent], keys: [Keypress]) -> List<Mark> {
+pub fn mark_copy(sent: [SentLetter], keys: [Keypress]) -> List<Mark> {
   claim is_best_explanation(sent, keys, result)
   claim tally(result).mistakes <= tally(mark_at_pace(sent, keys, :any_lag)).mistakes
   claim accounts_for_all(result, sent.size, keys.size)
@@ -68,7 +68,7 @@ pub fn mark_copy(sent: [Sent], keys: [Keypress]) -> List<Mark> {
 
 fn count_mistakes(marks: [Mark]) -> Size { marks.count(mark => mark.verdict is not :right) }
 
-fn mark_at_pace(sent: [Sent], keys: [Keypress], pace: Pace) -> List<Mark> {
+fn mark_at_pace(sent: [SentLetter], keys: [Keypress], pace: Pace) -> List<Mark> {
   claim is_best_at_pace(sent, keys, pace, result)
 
   // The letters that are right show how far behind the learner was, which helps to place the rest.
@@ -77,16 +77,16 @@ fn mark_at_pace(sent: [Sent], keys: [Keypress], pace: Pace) -> List<Mark> {
 }
 
 // Returns the median time from the end of a letter to its key, over the letters that are right.
-pub fn usual_lag(sent: [Sent], keys: [Keypress], marks: [Mark]) -> Millis? {
+pub fn usual_lag(sent: [SentLetter], keys: [Keypress], marks: [Mark]) -> Millis? {
   lags = marks.filter(mark => mark.verdict is :right).map(mark => lag(sent, keys, mark)).sorted()
   lags.get(lags.size / 2)
 }
 
-fn lag(sent: [Sent], keys: [Keypress], mark: Mark) -> Millis {
+fn lag(sent: [SentLetter], keys: [Keypress], mark: Mark) -> Millis {
   keys[mark.key + mark.verdict.keys - 1].at - sent[mark.letter + mark.verdict.letters - 1].end
 }
 
-fn line_up(sent: [Sent], keys: [Keypress], pace: Pace, expected_lag: Millis) -> List<Mark> {
+fn line_up(sent: [SentLetter], keys: [Keypress], pace: Pace, expected_lag: Millis) -> List<Mark> {
   claim is_best_at_pace(sent, keys, pace, result)
 
   best = best_readings(sent, keys, pace, expected_lag)
@@ -157,7 +157,7 @@ fn line_up(sent: [Sent], keys: [Keypress], pace: Pace, expected_lag: Millis) -> 
 
 // Row i and column j have the best reading of the first i letters and the first j keys.
 fn best_readings(
-  sent: [Sent],
+  sent: [SentLetter],
   keys: [Keypress],
   pace: Pace,
   expected_lag: Millis,
@@ -186,7 +186,7 @@ fn best_readings(
 
 // Works out the next entry of `row`, which follows the finished rows in `best`.
 fn best_reading(
-  sent: [Sent],
+  sent: [SentLetter],
   keys: [Keypress],
   pace: Pace,
   expected_lag: Millis,
@@ -277,7 +277,7 @@ fn mark_ending_at(verdict: Verdict, i: Size, j: Size) -> Mark {
 // Whether this verdict could be true of the last of the first i letters and j keys. A key can't
 // come before its letter has begun.
 fn can_end_with(
-  sent: [Sent],
+  sent: [SentLetter],
   keys: [Keypress],
   pace: Pace,
   verdict: Verdict,
@@ -310,11 +310,11 @@ fn can_end_with(
   }
 }
 
-fn own_letter(sent: [Sent], key: Keypress) -> Size? {
+fn own_letter(sent: [SentLetter], key: Keypress) -> Size? {
   sent.find_last_where(letter => letter.start <= key.at)
 }
 
-fn cost_of(sent: [Sent], keys: [Keypress], mark: Mark, expected_lag: Millis) -> Int {
+fn cost_of(sent: [SentLetter], keys: [Keypress], mark: Mark, expected_lag: Millis) -> Int {
   claim match mark.verdict {
     :right => result == 0
     :missed | :extra => result == unpaired_cost

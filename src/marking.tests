@@ -2,7 +2,7 @@ import ./lamp { Symbol, Timing, Transmission }
 
 const timing = Timing { short_flash: 250, pause: 6 }
 
-fn send(text: Str) -> List<Sent> {
+fn send(text: Str) -> List<SentLetter> {
   Transmission.new(lamp.parse_message(text) else panic("not a message"), timing).letters
 }
 

@@ -14,12 +14,12 @@ spec fn ends_at(mark: Mark, letter: Int, key: Int) -> Bool {
   mark.letter + mark.verdict.letters == letter and mark.key + mark.verdict.keys == key
 }
 
-pub spec fn is_true(sent: [Sent], keys: [Keypress], mark: Mark) -> Bool {
+pub spec fn is_true(sent: [SentLetter], keys: [Keypress], mark: Mark) -> Bool {
   holds(sent, keys, mark.verdict, mark.letter, mark.key)
 }
 
 // What each verdict says about the letters from position i, and the keys from position j.
-spec fn holds(sent: [Sent], keys: [Keypress], verdict: Verdict, i: Int, j: Int) -> Bool {
+spec fn holds(sent: [SentLetter], keys: [Keypress], verdict: Verdict, i: Int, j: Int) -> Bool {
   0 <= i
     and i + verdict.letters <= sent.size
     and 0 <= j
@@ -37,13 +37,13 @@ spec fn holds(sent: [Sent], keys: [Keypress], verdict: Verdict, i: Int, j: Int) 
     }
 }
 
-spec fn copies(key: Keypress, sent: Sent) -> Bool {
+spec fn copies(key: Keypress, sent: SentLetter) -> Bool {
   key.letter == sent.letter and key.at >= sent.start
 }
 
 // The most of the first i letters that the first j keys could be said to copy, in order. This is
 // the length of their longest common subsequence.
-pub spec fn most_right(sent: [Sent], keys: [Keypress], i: Int, j: Int) -> Int {
+pub spec fn most_right(sent: [SentLetter], keys: [Keypress], i: Int, j: Int) -> Int {
   claim 0 <= result <= max(min(i, j), 0)
   decreases max(i, 0) + max(j, 0)
 
@@ -54,7 +54,7 @@ pub spec fn most_right(sent: [Sent], keys: [Keypress], i: Int, j: Int) -> Int {
 }
 
 // The learner copied every letter but the one at `missed`, with any lag.
-pub spec fn misses_only(sent: [Sent], keys: [Keypress], missed: Int) -> Bool {
+pub spec fn misses_only(sent: [SentLetter], keys: [Keypress], missed: Int) -> Bool {
   keys.size + 1 == sent.size and every at, key in keys {
     copies(key, sent[if at < missed { at } else { at + 1 }])
   }
@@ -67,7 +67,13 @@ pub spec fn forgives(mark: Mark, missed: Int) -> Bool {
 
 // The reading's last verdict is true, and what comes before that has as many letters right as it
 // can.
-spec fn is_possible(sent: [Sent], keys: [Keypress], i: Int, j: Int, reading: Reading) -> Bool {
+spec fn is_possible(
+  sent: [SentLetter],
+  keys: [Keypress],
+  i: Int,
+  j: Int,
+  reading: Reading,
+) -> Bool {
   (from_i, from_j) = (i - reading.last.letters, j - reading.last.keys)
   gained = if reading.last is :right { 1 } else { 0 }
   holds(sent, keys, reading.last, from_i, from_j)
@@ -75,7 +81,7 @@ spec fn is_possible(sent: [Sent], keys: [Keypress], i: Int, j: Int, reading: Rea
 }
 
 spec fn is_best_at_any_lag(
-  sent: [Sent],
+  sent: [SentLetter],
   keys: [Keypress],
   i: Int,
   j: Int,
@@ -91,7 +97,7 @@ spec fn is_best_at_any_lag(
 }
 
 spec fn is_best(
-  sent: [Sent],
+  sent: [SentLetter],
   keys: [Keypress],
   pace: Pace,
   i: Int,
@@ -104,12 +110,18 @@ spec fn is_best(
   }
 }
 
-spec fn is_best_row(sent: [Sent], keys: [Keypress], pace: Pace, i: Int, row: [Reading]) -> Bool {
+spec fn is_best_row(
+  sent: [SentLetter],
+  keys: [Keypress],
+  pace: Pace,
+  i: Int,
+  row: [Reading],
+) -> Bool {
   every j, reading in row { is_best(sent, keys, pace, i, j, reading) }
 }
 
 // What's known of each of a copy's two markings, before one is chosen.
-spec fn is_best_at_pace(sent: [Sent], keys: [Keypress], pace: Pace, marks: [Mark]) -> Bool {
+spec fn is_best_at_pace(sent: [SentLetter], keys: [Keypress], pace: Pace, marks: [Mark]) -> Bool {
   accounts_for_all(marks, sent.size, keys.size)
     and (every mark in marks { is_true(sent, keys, mark) })
     and match pace {
@@ -121,7 +133,7 @@ spec fn is_best_at_pace(sent: [Sent], keys: [Keypress], pace: Pace, marks: [Mark
 }
 
 // If the copy is perfect, or has just one mistake, that's what the marks say.
-spec fn gives_simple_answers(sent: [Sent], keys: [Keypress], marks: [Mark]) -> Bool {
+spec fn gives_simple_answers(sent: [SentLetter], keys: [Keypress], marks: [Mark]) -> Bool {
   (if is_perfect(sent, keys) { tally(marks).mistakes == 0 })
     and (every missed in 0..sent.size {
       if misses_only(sent, keys, missed) {
@@ -134,7 +146,7 @@ spec fn gives_simple_answers(sent: [Sent], keys: [Keypress], marks: [Mark]) -> B
 }
 
 // One more letter, or one more key, adds no more than one letter that's right.
-proof fn grows_slowly(sent: [Sent], keys: [Keypress], i: Int, j: Int) {
+proof fn grows_slowly(sent: [SentLetter], keys: [Keypress], i: Int, j: Int) {
   require 0 <= i <= sent.size and 0 <= j <= keys.size
   claim if i > 0 {
     0 <= most_right(sent, keys, i, j) - most_right(sent, keys, i - 1, j) <= 1
@@ -154,7 +166,7 @@ proof fn grows_slowly(sent: [Sent], keys: [Keypress], i: Int, j: Int) {
 spec fn is_in_step(i: Int, j: Int, missed: Int) -> Bool { i == j + 1 or (i == j and j <= missed) }
 
 proof fn stays_in_step(
-  sent: [Sent],
+  sent: [SentLetter],
   keys: [Keypress],
   missed: Int,
   i: Int,
@@ -172,15 +184,15 @@ proof fn stays_in_step(
 }
 
 // The first `count` keys copy the first `count` letters, one for one.
-pub spec fn starts_right(sent: [Sent], keys: [Keypress], count: Int) -> Bool {
+pub spec fn starts_right(sent: [SentLetter], keys: [Keypress], count: Int) -> Bool {
   0 <= count <= min(sent.size, keys.size) and every at in 0..count { copies(keys[at], sent[at]) }
 }
 
-pub spec fn is_perfect(sent: [Sent], keys: [Keypress]) -> Bool {
+pub spec fn is_perfect(sent: [SentLetter], keys: [Keypress]) -> Bool {
   keys.size == sent.size and starts_right(sent, keys, keys.size)
 }
 
-pub proof fn all_are_right(sent: [Sent], keys: [Keypress], count: Int) {
+pub proof fn all_are_right(sent: [SentLetter], keys: [Keypress], count: Int) {
   require starts_right(sent, keys, count)
   claim most_right(sent, keys, count, count) == count
 

@@ -3,7 +3,7 @@ part of marking
 
 // The learner misread one letter, ran two together or split one. They copied all the others, with
 // any lag.
-pub spec fn is_only_mistake(sent: [Sent], keys: [Keypress], mistake: Mark) -> Bool {
+pub spec fn is_only_mistake(sent: [SentLetter], keys: [Keypress], mistake: Mark) -> Bool {
   (i, j) = (mistake.letter + mistake.verdict.letters, mistake.key + mistake.verdict.keys)
   mistake.verdict is :misread | :run_together | :split
     and is_true(sent, keys, mistake)
@@ -30,7 +30,13 @@ spec fn is_priced(i: Int, j: Int, reading: Reading) -> Bool {
 }
 
 // This mistake could be true here, with all before it right and none of its own keys.
-spec fn is_first_mistake(sent: [Sent], keys: [Keypress], verdict: Verdict, i: Int, j: Int) -> Bool {
+spec fn is_first_mistake(
+  sent: [SentLetter],
+  keys: [Keypress],
+  verdict: Verdict,
+  i: Int,
+  j: Int,
+) -> Bool {
   count = i - verdict.letters
   verdict is :misread | :run_together | :split
     and count == j - verdict.keys
@@ -40,7 +46,7 @@ spec fn is_first_mistake(sent: [Sent], keys: [Keypress], verdict: Verdict, i: In
 }
 
 spec fn is_preferred(
-  sent: [Sent],
+  sent: [SentLetter],
   keys: [Keypress],
   verdict: Verdict,
   i: Int,
@@ -51,7 +57,7 @@ spec fn is_preferred(
 }
 
 // Only the reading that ends with a first mistake has that many letters right at so low a cost.
-spec fn is_ranked(sent: [Sent], keys: [Keypress], i: Int, j: Int, reading: Reading) -> Bool {
+spec fn is_ranked(sent: [SentLetter], keys: [Keypress], i: Int, j: Int, reading: Reading) -> Bool {
   every verdict: Verdict {
     if is_first_mistake(sent, keys, verdict, i, j) {
       count = i - verdict.letters
@@ -77,7 +83,7 @@ spec fn steps_past(mistake: Mark, i: Int, j: Int, mark: Mark) -> Bool {
 }
 
 proof fn finds_the_mistake(
-  sent: [Sent],
+  sent: [SentLetter],
   keys: [Keypress],
   mistake: Mark,
   i: Int,
@@ -96,7 +102,7 @@ proof fn finds_the_mistake(
 }
 
 // None of the mistake's keys could be taken as right instead.
-proof fn gains_nothing(sent: [Sent], keys: [Keypress], mistake: Mark) {
+proof fn gains_nothing(sent: [SentLetter], keys: [Keypress], mistake: Mark) {
   require is_only_mistake(sent, keys, mistake)
 
   spec at = mistake.letter

@@ -2,7 +2,7 @@
 part of marking
 
 // Letter i is the last that had begun when the key came.
-spec fn is_own_letter(sent: [Sent], key: Keypress, i: Int) -> Bool {
+spec fn is_own_letter(sent: [SentLetter], key: Keypress, i: Int) -> Bool {
   0 <= i < sent.size
     and sent[i].start <= key.at
     and every later in i + 1..sent.size { key.at < sent[later].start }
@@ -10,7 +10,13 @@ spec fn is_own_letter(sent: [Sent], key: Keypress, i: Int) -> Bool {
 
 // The verdict is true of the letters from position i and the keys from position j. Unless it's for
 // an extra key, its last letter is the own letter of each of its keys.
-spec fn holds_promptly(sent: [Sent], keys: [Keypress], verdict: Verdict, i: Int, j: Int) -> Bool {
+spec fn holds_promptly(
+  sent: [SentLetter],
+  keys: [Keypress],
+  verdict: Verdict,
+  i: Int,
+  j: Int,
+) -> Bool {
   holds(sent, keys, verdict, i, j) and match verdict {
     :right | :misread => is_own_letter(sent, keys[j], i)
     :run_together => is_own_letter(sent, keys[j], i + 1)
@@ -19,7 +25,7 @@ spec fn holds_promptly(sent: [Sent], keys: [Keypress], verdict: Verdict, i: Int,
   }
 }
 
-spec fn is_prompt(sent: [Sent], keys: [Keypress], marks: [Mark]) -> Bool {
+spec fn is_prompt(sent: [SentLetter], keys: [Keypress], marks: [Mark]) -> Bool {
   every mark in marks {
     holds_promptly(sent, keys, mark.verdict, mark.letter, mark.key)
   }
@@ -55,7 +61,7 @@ spec fn better(first: Tally, second: Tally) -> Tally {
 }
 
 // The tally of the best prompt reading of the first i letters and the first j keys.
-spec fn best_prompt(sent: [Sent], keys: [Keypress], i: Int, j: Int) -> Tally {
+spec fn best_prompt(sent: [SentLetter], keys: [Keypress], i: Int, j: Int) -> Tally {
   claim if i <= sent.size and j <= keys.size { result.right <= most_right(sent, keys, i, j) }
   decreases max(i, 0) + max(j, 0)
 
@@ -84,7 +90,7 @@ spec fn best_prompt(sent: [Sent], keys: [Keypress], i: Int, j: Int) -> Tally {
 
 // The marks are a best prompt reading, unless they have fewer mistakes than that. Then they have as
 // many letters right as any lining-up.
-pub spec fn is_best_explanation(sent: [Sent], keys: [Keypress], marks: [Mark]) -> Bool {
+pub spec fn is_best_explanation(sent: [SentLetter], keys: [Keypress], marks: [Mark]) -> Bool {
   prompt = best_prompt(sent, keys, sent.size, keys.size)
   if tally(marks).mistakes < prompt.mistakes {
     tally(marks).right == most_right(sent, keys, sent.size, keys.size)
@@ -94,7 +100,13 @@ pub spec fn is_best_explanation(sent: [Sent], keys: [Keypress], marks: [Mark]) -
 }
 
 // No prompt reading has more letters right than `best_prompt` says, or as many with fewer mistakes.
-pub proof fn none_beats_the_best(sent: [Sent], keys: [Keypress], marks: [Mark], i: Int, j: Int) {
+pub proof fn none_beats_the_best(
+  sent: [SentLetter],
+  keys: [Keypress],
+  marks: [Mark],
+  i: Int,
+  j: Int,
+) {
   require accounts_for_all(marks, i, j) and is_prompt(sent, keys, marks)
   claim not tally(marks).beats(best_prompt(sent, keys, i, j))
 
@@ -107,7 +119,7 @@ spec fn Reading.tally(self) -> Tally { Tally { right: @right, mistakes: @mistake
 
 // The reading's last verdict is prompt, and what comes before that is a best prompt reading.
 spec fn is_possible_promptly(
-  sent: [Sent],
+  sent: [SentLetter],
   keys: [Keypress],
   i: Int,
   j: Int,
@@ -118,14 +130,20 @@ spec fn is_possible_promptly(
     and reading.tally() == best_prompt(sent, keys, from_i, from_j).with_mark(reading.last)
 }
 
-spec fn is_best_promptly(sent: [Sent], keys: [Keypress], i: Int, j: Int, reading: Reading) -> Bool {
+spec fn is_best_promptly(
+  sent: [SentLetter],
+  keys: [Keypress],
+  i: Int,
+  j: Int,
+  reading: Reading,
+) -> Bool {
   reading.tally() == best_prompt(sent, keys, i, j)
     and if i > 0 or j > 0 { is_possible_promptly(sent, keys, i, j, reading) }
 }
 
 // No prompt reading that ends with this verdict beats this one.
 spec fn is_as_good_as(
-  sent: [Sent],
+  sent: [SentLetter],
   keys: [Keypress],
   verdict: Verdict,
   i: Int,
@@ -139,7 +157,7 @@ spec fn is_as_good_as(
 }
 
 // At best, one more letter or one more key turns one mistake into a letter that's right.
-proof fn improves_slowly(sent: [Sent], keys: [Keypress], i: Int, j: Int) {
+proof fn improves_slowly(sent: [SentLetter], keys: [Keypress], i: Int, j: Int) {
   require 0 <= i <= sent.size and 0 <= j <= keys.size
 
   spec best = best_prompt(sent, keys, i, j)
@@ -153,7 +171,7 @@ proof fn improves_slowly(sent: [Sent], keys: [Keypress], i: Int, j: Int) {
   if j > 0 { improves_slowly(sent, keys, i, j - 1) }
 }
 
-proof fn match_is_best(sent: [Sent], keys: [Keypress], i: Int, j: Int) {
+proof fn match_is_best(sent: [SentLetter], keys: [Keypress], i: Int, j: Int) {
   claim if holds_promptly(sent, keys, :right, i - 1, j - 1) {
     best_prompt(sent, keys, i, j) == best_prompt(sent, keys, i - 1, j - 1).with_mark(:right)
   } by {
@@ -162,14 +180,14 @@ proof fn match_is_best(sent: [Sent], keys: [Keypress], i: Int, j: Int) {
   }
 }
 
-proof fn all_were_tried(sent: [Sent], keys: [Keypress], i: Int, j: Int, reading: Reading) {
+proof fn all_were_tried(sent: [SentLetter], keys: [Keypress], i: Int, j: Int, reading: Reading) {
   require is_possible_promptly(sent, keys, i, j, reading)
   require every verdict: Verdict { is_as_good_as(sent, keys, verdict, i, j, reading) }
   claim is_best_promptly(sent, keys, i, j, reading)
 }
 
 // A prompt reading can't explain a copy's one mistake by a different one.
-proof fn keeps_simple_answers(sent: [Sent], keys: [Keypress], marks: [Mark]) {
+proof fn keeps_simple_answers(sent: [SentLetter], keys: [Keypress], marks: [Mark]) {
   require accounts_for_all(marks, sent.size, keys.size) and is_prompt(sent, keys, marks)
   claim if tally(marks).mistakes == 0 { tally(marks).right == sent.size } by {
     pairs_off(sent, keys, marks, sent.size, keys.size)
@@ -193,7 +211,7 @@ proof fn keeps_simple_answers(sent: [Sent], keys: [Keypress], marks: [Mark]) {
 }
 
 // With no mistakes, each key is a prompt copy of the letter at its own position.
-proof fn pairs_off(sent: [Sent], keys: [Keypress], marks: [Mark], i: Int, j: Int) {
+proof fn pairs_off(sent: [SentLetter], keys: [Keypress], marks: [Mark], i: Int, j: Int) {
   require accounts_for_all(marks, i, j) and is_prompt(sent, keys, marks)
   require tally(marks).mistakes == 0
   claim i == j == tally(marks).right and starts_right(sent, keys, i)
@@ -206,7 +224,7 @@ proof fn pairs_off(sent: [Sent], keys: [Keypress], marks: [Mark], i: Int, j: Int
 
 // To blame a letter after the missed one, it would have to pair a key with the letter before its
 // own.
-proof fn keeps_the_miss(sent: [Sent], keys: [Keypress], marks: [Mark], j: Int, missed: Int) {
+proof fn keeps_the_miss(sent: [SentLetter], keys: [Keypress], marks: [Mark], j: Int, missed: Int) {
   require accounts_for_all(marks, j + 1, j) and is_prompt(sent, keys, marks)
   require tally(marks).mistakes <= 1 and misses_only(sent, keys, missed) and missed >= 0
   claim every mark in marks { forgives(mark, missed) }
@@ -223,7 +241,7 @@ proof fn keeps_the_miss(sent: [Sent], keys: [Keypress], marks: [Mark], j: Int, m
 
 // None of the mistake's letters can be marked right, so the one wrong mark has to be the mistake.
 proof fn keeps_the_mistake(
-  sent: [Sent],
+  sent: [SentLetter],
   keys: [Keypress],
   marks: [Mark],
   i: Int,

@@ -1,7 +1,7 @@
 import random
 import extra/tui { Frame }
 import ./compose
-import ./lamp { Millis, Sent, Symbol, Timing, Transmission }
+import ./lamp { Millis, SentLetter, Symbol, Timing, Transmission }
 import ./marking { Keypress }
 import ./progress
 
@@ -142,7 +142,7 @@ fn mistakes_at(message: [Symbol], at: Size, kind: Kind) -> List<Mistake> {
 }
 
 // Each key comes `lag` after the last flash that it stands for.
-fn keys_with(mistake: Mistake, sent: [Sent], lag: Millis) -> List<Keypress> {
+fn keys_with(mistake: Mistake, sent: [SentLetter], lag: Millis) -> List<Keypress> {
   after = mistake.at + mistake.count
   sent[..mistake.at].map(copied => Keypress { letter: copied.letter, at: copied.end + lag })
     + mistake.typed.map(letter => Keypress { letter, at: sent[after - 1].end + lag })
@@ -150,7 +150,7 @@ fn keys_with(mistake: Mistake, sent: [Sent], lag: Millis) -> List<Keypress> {
 }
 
 // A miss in a double letter is blamed on the first, if its key came after the second had begun.
-fn letter_to_blame(missed: Size, sent: [Sent], lag: Millis) -> Size {
+fn letter_to_blame(missed: Size, sent: [SentLetter], lag: Millis) -> Size {
   var at = missed
   while at > 0
       and sent[at - 1].letter == sent[at].letter
@@ -215,7 +215,7 @@ test "any two letters that make a third are told from a miscount, even beside th
 }
 
 // Whether these are the same letter of a message, or the halves of a double letter.
-fn is_same_or_double(sent: [Sent], first: Size, second: Size) -> Bool {
+fn is_same_or_double(sent: [SentLetter], first: Size, second: Size) -> Bool {
   sent[min(first, second)..=max(first, second)].all(other => other.letter == sent[first].letter)
 }
 

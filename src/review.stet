@@ -1,7 +1,7 @@
 // A copy that has been marked.
 part review_rules
 
-import ./lamp { Sent, Transmission }
+import ./lamp { SentLetter, Transmission }
 import ./marking { Keypress, Mark }
 import ./morse { Letter }
 import ./progress { Score }
@@ -25,7 +25,7 @@ pub fn Review.new(take transmission: Transmission, take keys: List<Keypress>) ->
   Review { transmission, keys, marks }
 }
 
-pub fn Review.sent_for(self, mark: Mark) -> [Sent] {
+pub fn Review.sent_for(self, mark: Mark) -> [SentLetter] {
   @transmission.letters[mark.letter..mark.letter + mark.verdict.letters]
 }
 

@@ -20,10 +20,10 @@ const chart_hint = "Press one of these letters to see it blinked, or Enter to co
 
 // This runs again after every key, timer or receipt, so the state only changes inside a handler.
 pub fn show(edit app: App, edit scout: Scout?) {
-  // Only the terminal's receipt shows that a change has been sent.
-  claim before App.note_sent(_, _) { Delivery.take_receipt returned true }
+  // Only the terminal's receipt shows that a change has been delivered.
+  claim before App.note_delivered(_, _) { Delivery.take_receipt returned true }
 
-  if Delivery.take_receipt() { app.note_sent(ui.elapsed()) }
+  if Delivery.take_receipt() { app.note_delivered(ui.elapsed()) }
   screen(edit app, edit scout)
 
   on_suspend(() => app.hold_up())
@@ -58,12 +58,12 @@ fn screen(edit app: App, edit scout: Scout?) {
 }
 
 spec fn is_flash_due(playback: Playback?) -> Bool {
-  playback is some(playing) and lamp.is_flash_due(playing.transmission, playing.shown)
+  playback is some(playing) and lamp.is_flash_due(playing.transmission, playing.position)
 }
 
 fn is_lamp_due(playing: Playback) -> Bool {
   wait = playing.next_wait() else return false
-  ui.after("lamp {playing.started} {playing.shown}", wait)
+  ui.after("lamp {playing.started} {playing.position}", wait)
 }
 
 fn header(state: Progress) {

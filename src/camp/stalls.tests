@@ -5,16 +5,16 @@ import ./tent { Tent, ann_practicing, anns_file, anns_logbook, at_camp }
 
 with scenarios
 
-// On the simulated machine, a change is sent this long after the program wakes for it.
-const time_to_send = 2ms
+// On the simulated machine, a change is delivered this long after the program wakes for it.
+const time_to_deliver = 2ms
 
-// Waits for the lamp's next change, and returns within a millisecond of its being sent.
+// Waits for the lamp's next change, and returns within a millisecond of its delivery.
 fn Tent.wait_for_change(edit self) {
   was_lit = @sees("████")
   while @sees("████") == was_lit { wait(1ms) }
 }
 
-// Stops the program for 300 ms, beginning just before a change that would be sent after `due`.
+// Stops the program for 300 ms, beginning just before a change that would be delivered after `due`.
 // Some of these stalls begin before it has woken for that change, and some after.
 fn Tent.stall_before_change(edit self, due: Duration) {
   wait(due - Duration.from_ms(each(1..4)))
@@ -52,16 +52,16 @@ test "a new letter isn't taken as seen if the program stalls as its last flash e
   })
 }
 
-test "a blink's last change may be sent 124 ms late, but not 125" {
+test "a blink's last change may be delivered 124 ms late, but not 125" {
   (late, is_seen) = each((124ms, true), (125ms, false))
   at_camp(() => {
     var bo = Tent.new("--scout bo --letters 4")
     bo.press("\r")
     for _ in 0..3 { bo.wait_for_change() }
-    due = Clock.monotonic() - time_to_send + 250ms
+    due = Clock.monotonic() - time_to_deliver + 250ms
 
     wait(100ms)  // A stall that began just after the last change could be charged to that one.
-    scenarios.main_host().pause(due + late - time_to_send - Clock.monotonic())
+    scenarios.main_host().pause(due + late - time_to_deliver - Clock.monotonic())
     bo.wait_for_change()
     expect Clock.monotonic() - due == late
 

@@ -78,11 +78,11 @@ pub fn scout_who_splits(size: (Int, Int) = (80, 24)) -> Learner {
 
 // ---- Keys and time
 
-// Runs the view, and sends its frame to the terminal, which takes this long.
-pub fn Learner.render(edit self, time_to_send: Duration = 0s) {
+// Runs the view, and delivers its frame to the terminal, which takes this long.
+pub fn Learner.render(edit self, time_to_deliver: Duration = 0s) {
   @run_view()
   Delivery.begin_write()
-  @session.advance(time_to_send)
+  @session.advance(time_to_deliver)
   Delivery.end_write()
   if Delivery.has_receipt() { @run_view() }
 }
@@ -122,7 +122,7 @@ pub fn Learner.wait(edit self, time: Duration) {
   }
 }
 
-// Watches until one of the lamp's changes, on or off, which `choice` picks. That one is sent late,
+// Watches until one of the lamp's changes, on or off, which `choice` picks. That one comes late,
 // and `awake` is how much of the delay comes after the program has woken for it.
 pub fn Learner.stall_at_change(edit self, choice: Size, late: Duration, awake: Duration = 0s) {
   pulses = @playing().transmission.letters.flat_map(sent => sent.pulses)
