@@ -316,7 +316,7 @@ pub fn App.check_copy(edit self) {
   }
 
   // allow(slow-guard): It checks a message's dozen letters once.
-  change = @progress.record(marked.score())
+  change = @progress.apply_score(marked.score())
   @record.add(marked)
   @stage = :reviewing(marked, change)
   if change is :new_letter(letter) { @unseen = letter }

@@ -41,7 +41,7 @@ pub fn by_ann_with_star() -> List<Review> {
 pub fn logbook_after(letters: LetterCount, made: [Review]) -> Logbook {
   var state = Progress.new(letters, 6), kept = Record.new()
   for marked in made {
-    _ = state.record(marked.score())
+    _ = state.apply_score(marked.score())
     kept.add(marked)
   }
 

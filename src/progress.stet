@@ -74,7 +74,7 @@ pub fn Progress.letters_to_practice(self, weakest: Letter?, edit rng: Rng) -> (L
   if @has_learned_all() { (weak, any_known) } else { (@newest(), weak) }
 }
 
-pub fn Progress.record(edit self, score: Score) -> Change {
+pub fn Progress.apply_score(edit self, score: Score) -> Change {
   require score.fumbled.all(letter => Int(letter) < @letters)
 
   claim follows_from(old self, score, self)

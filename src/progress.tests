@@ -2,21 +2,21 @@ const perfect = Score { right: 8, out_of: 8, fumbled: [] }
 
 test "the second star shortens the pause, and the fourth brings a letter" {
   var progress = Progress.new(3, 12)
-  changes = List.filled_by(5, _ => progress.record(perfect))
+  changes = List.filled_by(5, _ => progress.apply_score(perfect))
   expect changes == [:star, :shorter_pause, :star, :new_letter(:n), :star]
   expect progress.known() == [:e, :t, :a, :n] and progress.pause == 11
 }
 
 test "good copies lead to the whole alphabet at the standard pause, and stay there" {
   var progress = Progress.new(3, 12)
-  changes = List.filled_by(100, _ => progress.record(perfect))
+  changes = List.filled_by(100, _ => progress.apply_score(perfect))
   expect changes[95] == :alphabet_done and changes[96..].all(change => change is :steady)
   expect progress.known() == Letter.all and progress.pause == 3
 }
 
 test "once every letter is learned, each good copy shortens the pause" {
   var progress = Progress.new(26, 12)
-  for _ in 0..7 { _ = progress.record(perfect) }
+  for _ in 0..7 { _ = progress.apply_score(perfect) }
   expect progress.pause == 8
 }
 
@@ -24,30 +24,30 @@ test "nine in ten earns a star, and under six in ten lengthens the pause" {
   (right, change) =
     each((9, Change.star), (8, Change.steady), (6, Change.steady), (5, Change.longer_pause))
   var progress = Progress.new(5, 7)
-  expect progress.record(Score { right, out_of: 10, fumbled: [:e] }) == change
+  expect progress.apply_score(Score { right, out_of: 10, fumbled: [:e] }) == change
 }
 
 test "the pause doesn't grow past the longest" {
   var progress = Progress.new(3, 12)
-  expect progress.record(Score { right: 0, out_of: 8, fumbled: [:e] }) == :steady
+  expect progress.apply_score(Score { right: 0, out_of: 8, fumbled: [:e] }) == :steady
 }
 
 test "there's no star without the newest letter" {
   var progress = Progress.new(5, 7)
-  expect progress.record(Score { right: 12, out_of: 13, fumbled: [:i] }) == :steady
+  expect progress.apply_score(Score { right: 12, out_of: 13, fumbled: [:i] }) == :steady
 }
 
 test "the next message practices the newest letter, and one that was just fumbled" (seed: u32) {
   var progress = Progress.new(10, 7), rng = random.new(seed)
-  _ = progress.record(Score { right: 7, out_of: 8, fumbled: [:m] })
+  _ = progress.apply_score(Score { right: 7, out_of: 8, fumbled: [:m] })
   expect progress.letters_to_practice(none, edit rng) == (:h, :m)
   expect progress.letters_to_practice(:s, edit rng) == (:h, :s)
 }
 
 test "once every letter is learned, a fumbled one is practiced in place of Z" (seed: u32) {
   var progress = Progress.new(26, 7), rng = random.new(seed)
-  for _ in 0..4 { _ = progress.record(perfect) }
-  _ = progress.record(Score { right: 7, out_of: 8, fumbled: [:m] })
+  for _ in 0..4 { _ = progress.apply_score(perfect) }
+  _ = progress.apply_score(Score { right: 7, out_of: 8, fumbled: [:m] })
   expect progress.letters_to_practice(none, edit rng).0 == :m
   expect progress.letters_to_practice(:s, edit rng).0 == :s
 }

@@ -8,7 +8,7 @@ import ./marking { Keypress }
 import ./morse { Letter }
 import ./playback { Playback }
 import ./progress { Change, Progress }
-import ./report
+import ./marks_view
 import ./review { Review }
 import ./scene
 import ./scout { Scout }
@@ -152,7 +152,7 @@ fn copy_screen(edit app: App, edit scout: Scout?, kind: MessageKind, keys: [Keyp
   if not app.is_sending() and ui.is_pressed(:enter, help: "check my copy") {
     app.check_copy()
 
-    // This comes before the report is drawn, so a copy is safe by the time that its marks are seen.
+    // This comes before the marks are drawn, so a copy is safe by the time that they are seen.
     if kind is :ordinary and edit scout is some(named) { named.save(app.logbook()) }
   }
 
@@ -164,8 +164,8 @@ fn review_screen(edit app: App, scout: Scout?, marked: Review, change: Change?) 
   save_notice(scout)
   ui.label(" ")
   ui.scroll(
-    "report",
-    () => ui.with_size(height: :fit, (columns, _) => report.show(marked, columns)),
+    "marks",
+    () => ui.with_size(height: :fit, (columns, _) => marks_view.show(marked, columns)),
   )
   ui.text(news(change, app.progress), style: accent)
 

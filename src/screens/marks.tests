@@ -69,7 +69,7 @@ test "Z's fourth star ends the alphabet, and messages go on" {
   expect learner.sees("Ready when you are") and learner.sees("★ ★ ★ ★")
 }
 
-test "a report that's too long for the screen scrolls" {
+test "marks that are too long for the screen scroll" {
   var learner = Learner.new(size: (80, 14))
   learner.press("\r")
   last = learner.message().size
