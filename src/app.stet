@@ -27,17 +27,19 @@ pub type App {
   pub readonly record: Record,
   pub readonly stage: Stage = :studying,
   pub readonly playback: Playback? = none,
-  pub readonly unseen: Letter? = none,  // A new letter that hasn't yet been blinked to its end.
+  pub readonly owes_blink: Bool,  // The newest letter hasn't yet been blinked to its end.
   short_flash: ShortFlash,
   rng: Rng,
 }
   // The lamp only ever blinks letters that have been introduced.
-  claim if @playback is some(playing) { is_introduced(playing.transmission, @progress) }
-  claim if @stage is :reviewing(marked, _) { is_introduced(marked.transmission, @progress) }
+  claim if @playback is some(playing) { has_only_known_letters(playing.transmission, @progress) }
+  claim if @stage is :reviewing(marked, _) {
+    has_only_known_letters(marked.transmission, @progress)
+  }
 
   // The logbook never has values that would be refused as impossible.
   claim @record.is_within(@progress.letters) and @progress.stars <= @record.copies
-  claim if @unseen is not none { @progress.letters > 3 and @progress.stars == 0 }
+  claim if @owes_blink { @progress.letters > 3 and @progress.stars == 0 }
 
   // What's being copied is never empty, and is sent at the learner's own speed and pause.
   claim if @stage is :copying(_, _) {
@@ -83,32 +85,32 @@ pub type App {
     if old @stage is :copying(:drill, _) {
       @progress == old @progress
         and @record == old @record
-        and @unseen == old @unseen
+        and @owes_blink == old @owes_blink
         and @short_flash == old @short_flash
     }
   }
 
   // No message is sent between earning a letter and seeing it blinked.
-  claim if @unseen is some(letter) {
-    Int(letter) == @progress.letters - 1 and @stage is :studying | :reviewing(_, _)
+  claim if @owes_blink { @stage is :studying | :reviewing(_, _) }
+  claim every method {
+    if @progress.letters > old @progress.letters { @owes_blink }
   }
   claim every method {
-    if @progress.letters > old @progress.letters { @unseen is not none }
-  }
-  claim every method {
-    if old @unseen is some(letter) { @unseen == letter or has_blinked(self, letter) }
+    if old @owes_blink {
+      @progress.letters == old @progress.letters and (@owes_blink or has_blinked_newest(self))
+    }
   }
 
 pub fn App.new(book: Logbook, seed: u64) -> App {
   // Coming back loses nothing, and skips no blink.
   claim result.progress == book.progress and result.record == book.record
   claim result.short_flash == book.short_flash and result.playback is none
-  claim (result.unseen is not none) == book.owes_blink
+  claim result.owes_blink == book.owes_blink
 
   App {
     progress: book.progress,
     record: book.record,
-    unseen: if book.owes_blink { book.progress.newest() } else { none },
+    owes_blink: book.owes_blink,
     short_flash: book.short_flash,
     rng: random.new(seed),
   }
@@ -116,9 +118,9 @@ pub fn App.new(book: Logbook, seed: u64) -> App {
 
 pub fn App.logbook(self) -> Logbook {
   claim result.progress == @progress and result.record == @record
-  claim result.short_flash == @short_flash and result.owes_blink == (@unseen is not none)
+  claim result.short_flash == @short_flash and result.owes_blink == @owes_blink
 
-  Logbook.new(@progress, @short_flash, @unseen is not none, @record)
+  Logbook.new(@progress, @short_flash, @owes_blink, @record)
 }
 
 fn App.play(edit self, message: [Symbol], now: Duration) {
@@ -131,7 +133,7 @@ fn App.play(edit self, message: [Symbol], now: Duration) {
 
 // Call this when the lamp is due to change.
 pub fn App.tick(edit self, now: Duration) {
-  claim @unseen == old @unseen
+  claim @owes_blink == old @owes_blink
   claim if old @playback is some(playing) {
     if is_too_late(old self, now) {
       is_dropped(old self, self)
@@ -166,25 +168,25 @@ pub fn App.note_delivered(edit self, now: Duration) {
 
   if @playback is some(playing) and playing.is_overdue(now) { @hold_up() }
   if edit @playback is some(playing) { playing.note_delivered() }
-  if @is_introducing() and not @is_sending() { @unseen = none }
+  if @is_blinking_new_letter() and not @is_sending() { @owes_blink = false }
 }
 
 // Call this when the lamp can't keep to its schedule. The learner isn't marked on flashes that
 // never showed, or taken to have seen a new letter by them.
 pub fn App.hold_up(edit self) {
   if not @is_sending() { return }
-  if @is_introducing() { @playback = none }
+  if @is_blinking_new_letter() { @playback = none }
   if @stage is :copying(_, _) {
     @stage = :held_up
     @playback = none
   }
 }
 
-// Whether the lamp is showing a new letter that the learner has yet to see.
-pub fn App.is_introducing(self) -> Bool {
+// Whether the lamp is giving the blink that's owed.
+pub fn App.is_blinking_new_letter(self) -> Bool {
   playing = @playback else return false
   [only] = playing.transmission.letters else return false
-  @stage is :studying and @unseen == only.letter
+  @stage is :studying and @owes_blink and only.letter == @progress.newest()
 }
 
 pub fn App.is_sending(self) -> Bool { @playback is some(playing) and not playing.is_over() }
@@ -204,7 +206,11 @@ pub fn App.demonstrate(edit self, letter: Letter, now: Duration) {
 
 // Sends the next ordinary message, unless there's a new letter to show first.
 pub fn App.go_on(edit self, now: Duration) {
-  claim if old @unseen is none { @stage == :copying(:ordinary, []) } else { @is_introducing() }
+  claim if not old @owes_blink {
+    @stage == :copying(:ordinary, [])
+  } else {
+    @is_blinking_new_letter()
+  }
 
   // A star is never earned without copying the newest letter.
   claim if not @progress.has_learned_all() {
@@ -214,14 +220,14 @@ pub fn App.go_on(edit self, now: Duration) {
 
   // Every message has the weak letter that most needs practice.
   claim every letter: Letter {
-    if old @unseen is none and most_needs_practice(old self, letter) {
+    if not old @owes_blink and most_needs_practice(old self, letter) {
       @playback is some(playing)
         and any sent in playing.transmission.letters { sent.letter == letter }
     }
   }
 
-  if @is_introducing() { return }
-  if @unseen is some(letter) { return @demonstrate(letter, now) }
+  if @is_blinking_new_letter() { return }
+  if @owes_blink { return @demonstrate(@progress.newest(), now) }
 
   weakest = @weak_letter_to_practice()
   (focus, other) = @progress.letters_to_practice(weakest, edit @rng)
@@ -249,7 +255,7 @@ pub fn App.mix_up_to_drill(self) -> MixUp? {
     }
   }
 
-  if @unseen is not none { return none }
+  if @owes_blink { return none }
   @record.commonest_mix_up_among(@progress.known())
 }
 
@@ -319,7 +325,7 @@ pub fn App.check_copy(edit self) {
   change = @progress.apply_score(marked.score())
   @record.add(marked)
   @stage = :reviewing(marked, change)
-  if change is :new_letter(letter) { @unseen = letter }
+  if change is :new_letter(_) { @owes_blink = true }
 }
 
 // Blinks the message that was just marked again.

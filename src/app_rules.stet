@@ -1,29 +1,30 @@
 // How a copy and the learner's progress go together. None of this is run.
 part of app
 
-spec fn is_introduced(transmission: Transmission, state: Progress) -> Bool {
+spec fn has_only_known_letters(transmission: Transmission, state: Progress) -> Bool {
   every sent in transmission.letters { Int(sent.letter) < state.letters }
 }
 
-// The lamp has just blinked this letter by itself, to its end, on the screen that has the chart.
-spec fn has_blinked(state: App, letter: Letter) -> Bool {
+// The lamp has just blinked the newest letter by itself, to its end, on the screen that has the
+// chart.
+spec fn has_blinked_newest(state: App) -> Bool {
   playing = state.playback else return false
   state.stage is :studying
     and playing.transmission.letters is [only]
-    and only.letter == letter
+    and Int(only.letter) == state.progress.letters - 1
     and lamp.is_over(playing.transmission, playing.delivered)
 }
 
 // A message or a new letter is being blinked, and its first undelivered change is overdue.
 spec fn is_too_late(state: App, now: Duration) -> Bool {
   playing = state.playback else return false
-  (state.stage is :copying(_, _) or state.is_introducing()) and playing.is_overdue(now)
+  (state.stage is :copying(_, _) or state.is_blinking_new_letter()) and playing.is_overdue(now)
 }
 
 // The lamp has stopped. A message is held up, and a new letter's blink is still owed.
 spec fn is_dropped(before: App, after: App) -> Bool {
   after.playback is none
-    and after.unseen == before.unseen
+    and after.owes_blink == before.owes_blink
     and if before.stage is :copying(_, _) { after.stage is :held_up }
 }
 
@@ -98,7 +99,7 @@ spec fn may_steer(state: App, letter: Letter) -> Bool {
 
 // No blink is owed, the mix-up has come twice, and all of its letters have been introduced.
 spec fn may_drill(state: App, mix_up: MixUp) -> Bool {
-  state.unseen is none
+  not state.owes_blink
     and record.times_made(state.record, mix_up) >= 2
     and (every letter in mix_up.sent { Int(letter) < state.progress.letters })
     and (every letter in mix_up.typed { Int(letter) < state.progress.letters })

@@ -46,7 +46,11 @@ pub fn Progress.known(self) -> List<Letter> {
   Letter.all[..@letters]
 }
 
-pub fn Progress.newest(self) -> Letter { Letter.all[@letters - 1] }
+pub fn Progress.newest(self) -> Letter {
+  claim Int(result) == @letters - 1
+
+  Letter.all[@letters - 1]
+}
 
 // Any other letter's last star brings a new letter, and the stars start again.
 pub fn Progress.has_learned_all(self) -> Bool { @stars == stars_per_letter }

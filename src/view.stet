@@ -83,17 +83,19 @@ fn save_notice(scout: Scout?) {
 }
 
 fn study_hint(app: App, columns: Size) -> Text {
-  match app.unseen {
-    // With a drill on offer, the keys may take two rows. If this did too, a small terminal would
-    // have none left for the chart.
-    none if columns < chart_hint.size and app.mix_up_to_drill() is not none =>
-      "Press one of these letters to see it."
-    none => chart_hint
-    some(letter) if app.is_introducing() =>
-      "Watch the lamp. This is your new letter, {letter.capital()}."
-    some(letter) =>
-      "Press Enter to see your new letter, {letter.capital()}, before the next message."
+  if app.owes_blink {
+    letter = app.progress.newest().capital()
+    if app.is_blinking_new_letter() { return "Watch the lamp. This is your new letter, {letter}." }
+    return "Press Enter to see your new letter, {letter}, before the next message."
   }
+
+  // With a drill on offer, the keys may take two rows. If this did too, a small terminal would have
+  // none left for the chart.
+  if columns < chart_hint.size and app.mix_up_to_drill() is not none {
+    return "Press one of these letters to see it."
+  }
+
+  chart_hint
 }
 
 fn study_screen(edit app: App, scout: Scout?) {
@@ -108,8 +110,11 @@ fn study_screen(edit app: App, scout: Scout?) {
   ui.with_size(height: :fit, (columns, _) => ui.text(study_hint(app, columns), align: :center))
 
   on_letter(letter => app.demonstrate(letter, ui.elapsed()))
-  next = if app.unseen is none { "send me a message" } else { "see the new letter" }
-  if not app.is_introducing() and ui.is_pressed(:enter, help: next) { app.go_on(ui.elapsed()) }
+  next = if app.owes_blink { "see the new letter" } else { "send me a message" }
+  if not app.is_blinking_new_letter() and ui.is_pressed(:enter, help: next) {
+    app.go_on(ui.elapsed())
+  }
+
   if ui.is_pressed(:escape, help: "quit") { ui.quit() }
   offer_drill(edit app)
 }

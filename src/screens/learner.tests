@@ -191,7 +191,7 @@ pub fn Learner.last_flash_end(self) -> lamp.Millis {
 
 // Watches the letter that a run begins by blinking, if it has one.
 pub fn Learner.see_newest_letter(edit self) {
-  if @app.unseen is none { return }
+  if not @app.owes_blink { return }
   @press("\r")
   _ = @watch()
 }
