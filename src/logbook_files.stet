@@ -79,10 +79,25 @@ pub fn is_there(folder: Path, name: Name) -> Bool {
   details?.kind is some(:file)
 }
 
-// `own` has the bytes that this run last read or wrote there, if any. It has more than one entry
-// only when there's no telling whether a failed save took effect. Anything else in the logbook's
-// place is left alone, and the save fails with `:changed`.
-pub fn save(folder: Path, name: Name, book: Logbook, edit own: List<List<u8>>) {
+// The bytes that a run last read or wrote in its scout's logbook, which are all that it may
+// replace. It has no version for a new scout, and more than one only when there's no telling
+// whether a failed save took effect.
+pub type OwnBytes { versions: List<List<u8>> }
+
+// `saved` is what the run read as it began.
+pub fn OwnBytes.new(saved: Saved?) -> OwnBytes {
+  OwnBytes { versions: if saved is some(found) { [found.bytes] } else { [] } }
+}
+
+// These bytes of the run's are known to be in place, so no earlier version is its own any more.
+fn OwnBytes.confirm(edit self, bytes: List<u8>) { @versions = [bytes] }
+
+// These bytes of the run's may or may not be in place.
+fn OwnBytes.allow(edit self, bytes: List<u8>) { @versions.push(bytes) }
+
+// Anything in the logbook's place that isn't the run's own is left alone, and the save fails with
+// `:changed`.
+pub fn save(folder: Path, name: Name, book: Logbook, edit own: OwnBytes) {
   // The whole logbook goes to this scout's file, in one atomic and durable save.
   claim never uses files except [files.read, io.make_folders, Snapshot.replace_if_unchanged]
   claim before Snapshot.replace_if_unchanged(_, path, contents, _) {
@@ -93,36 +108,53 @@ pub fn save(folder: Path, name: Name, book: Logbook, edit own: List<List<u8>>) {
 
   // It only replaces what's the run's own, and never takes another's bytes for its own.
   claim before Snapshot.replace_if_unchanged(replaced, _, _, _) {
-    if replaced.bytes is some(bytes) { (old own).has(bytes) }
+    if replaced.bytes is some(bytes) { (old own).versions.has(bytes) }
   }
 
-  claim every bytes in own { (old own).has(bytes) or bytes == json.encode(book).bytes }
-  claim if succeeds { own is [only] and only == json.encode(book).bytes }
+  claim every bytes in own.versions {
+    (old own).versions.has(bytes) or bytes == json.encode(book).bytes
+  }
+
+  claim if succeeds { own.versions is [only] and only == json.encode(book).bytes }
 
   io.make_folders(folder)
+  found = read_if_own(folder, name, own)
+  if found is some(bytes) { own.confirm(bytes) }
+
+  contents = json.encode(book).into_bytes()
+  Snapshot { bytes: found }.replace_if_unchanged(path_of(folder, name), contents) catch e {
+    match outcome_of_failed_save(folder, name, contents) {
+      :in_place => own.confirm(contents)
+      :unknown => own.allow(contents)
+      :not_in_place => {}
+    }
+
+    fail e
+  }
+
+  own.confirm(contents)
+}
+
+// Returns none if the logbook is missing, and fails with `:changed` if anything else has taken its
+// place.
+fn read_if_own(folder: Path, name: Name, own: OwnBytes) -> List<u8>? {
+  claim if succeeds and result is some(bytes) { own.versions.has(bytes) }
+
   path = path_of(folder, name)
   found = read_bytes(folder, name) catch e {
     fail if e.reason is :link | :is_folder | :not_file { io.error(path, :changed) } else { e }
   }
 
-  if found is some(bytes) {
-    if not own.has(bytes) { fail io.error(path, :changed) }
-    own = [bytes]
-  }
+  if found is some(bytes) and not own.versions.has(bytes) { fail io.error(path, :changed) }
+  found
+}
 
-  contents = json.encode(book).into_bytes()
-  Snapshot { bytes: found }.replace_if_unchanged(path, contents) catch e {
-    // A save can fail after the new logbook is in place.
-    left = read_bytes(folder, name) catch _ {
-      own.push(contents)
-      fail e
-    }
+type Outcome = in_place | not_in_place | unknown
 
-    if left == contents { own = [contents] }
-    fail e
-  }
-
-  own = [contents]
+// A save can fail after the new logbook is in place, so this reads it back.
+fn outcome_of_failed_save(folder: Path, name: Name, contents: List<u8>) -> Outcome {
+  left = read_bytes(folder, name) catch _ { return :unknown }
+  if left == contents { :in_place } else { :not_in_place }
 }
 
 // The scouts who have a logbook, in order of name.

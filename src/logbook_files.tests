@@ -7,7 +7,7 @@ fn named(text: Str) -> Name { Name.read(text) else panic("not a name") }
 
 // Saves as a run that has read and written nothing.
 fn save_new(folder: Path, name: Name, book: Logbook) {
-  var own = List<List<u8>>()
+  var own = OwnBytes.new(none)
   save(folder, name, book, edit own)
 }
 
@@ -68,7 +68,7 @@ test "a lock keeps out only the same scout, even after a save, until it's droppe
 }
 
 test "a save that fails, on a disk that then can't be read, isn't taken for a change" {
-  var own = List<List<u8>>()
+  var own = OwnBytes.new(none)
   save("books", named("ann"), Logbook.blank(3, 12, 250), edit own)
 
   Fs.failing_calls = [each(0..64)] + List.filled(64, 0)

@@ -157,7 +157,7 @@ fn practice_as(name: Name, options: Options) -> u8 {
 
   var book = if saved is some(found) { copy found.book } else { options.blank_logbook() }
   book.set_timing(options.pause, options.flash)
-  practice(options, book, Scout.new(folder, name, book, saved?.bytes))
+  practice(options, book, Scout.new(folder, name, book, saved))
 }
 
 // Returns the exit code.

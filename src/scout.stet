@@ -1,22 +1,21 @@
 // A scout who's practicing, and how the saving of their logbook stands.
 import ./logbook { Logbook }
-import ./logbook_files { Name }
+import ./logbook_files { Name, OwnBytes, Saved }
 
 pub type Scout {
   pub readonly name: Name,
   pub readonly has_logbook: Bool,      // One has been read, saved or found at the end.
   pub readonly failure: Text? = none,  // Why the last save failed, if it did.
   folder: Path,
-  offered: Logbook,     // What the last save tried to write, or else what the run began with.
-  own: List<List<u8>>,  // What a save may replace.
+  offered: Logbook,  // What the last save tried to write, or else what the run began with.
+  own: OwnBytes,
 }
   claim every method { @name == old @name }
 
 // The caller has to hold the scout's lock from before it reads their logbook until the last save.
-// `saved` has the bytes that it read, if there was a logbook.
-pub fn Scout.new(folder: Path, name: Name, book: Logbook, saved: List<u8>?) -> Scout {
-  own: List<List<u8>> = if saved is some(bytes) { [bytes] } else { [] }
-  Scout { name, has_logbook: saved is not none, folder, offered: book, own }
+// `saved` is what it read, if there was a logbook.
+pub fn Scout.new(folder: Path, name: Name, book: Logbook, saved: Saved?) -> Scout {
+  Scout { name, has_logbook: saved is not none, folder, offered: book, own: OwnBytes.new(saved) }
 }
 
 // Whether the logbook has changed since the last try at saving it.
