@@ -5,3 +5,4 @@ limits src/main.stet
   may run nothing
   may edit $--logbooks, $HOME/.flashlight
   only src/logbook_files may use files
+  only src/saving may use src/scout.Scout.save

@@ -18,6 +18,7 @@ import ./leader
 import ./logbook { Logbook }
 import ./logbook_files { Name }
 import ./progress
+import ./saving
 import ./scout { Scout }
 import ./view
 
@@ -110,7 +111,7 @@ fn command_to_resume(options: Options, state: Practice) -> Text {
       command.add(" --logbooks{separator}{shell_word(folder)}")
     }
 
-    if named.has_logbook { return command }
+    if named.has_logbook() { return command }
   }
 
   book = state.app.logbook()
@@ -121,11 +122,11 @@ fn command_to_resume(options: Options, state: Practice) -> Text {
 fn practice(options: Options, book: Logbook, take scout: Scout?) -> u8 {
   var state = Practice { app: App.new(book, Random.bytes(8).load_le64(0)), scout }
   ending = run_on_screen(edit state) catch e {
-    _ = state.finish()
+    _ = saving.at_exit(state.app, edit state.scout)
     return io.report(1, "flashlight: can't use the terminal: {e}")
   }
 
-  is_saved = state.finish()
+  is_saved = saving.at_exit(state.app, edit state.scout)
   Console.print("To carry on next time: {command_to_resume(options, state)}")
   if not is_saved { return 1 }
 
@@ -133,15 +134,6 @@ fn practice(options: Options, book: Logbook, take scout: Scout?) -> u8 {
     :quit => 0
     :interrupted => 130  // as a shell reports Ctrl-C
   }
-}
-
-// Saves whatever hasn't been. If that fails, it says so and returns false.
-fn Practice.finish(edit self) -> Bool {
-  edit named = @scout else return true
-  named.finish(@app.logbook())
-  reason = named.failure else return true
-  io.print_error("flashlight: {named.name}'s logbook wasn't saved: {reason}")
-  false
 }
 
 fn practice_as(name: Name, options: Options) -> u8 {

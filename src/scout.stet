@@ -1,11 +1,13 @@
-// A scout who's practicing, and how the saving of their logbook stands.
+// A scout who's practicing, and how the saving of their logbook stands. saving.stet says when it's
+// saved.
 import ./logbook { Logbook }
 import ./logbook_files { Name, OwnBytes, Saved }
 
 pub type Scout {
   pub readonly name: Name,
-  pub readonly has_logbook: Bool,      // One has been read, saved or found at the end.
   pub readonly failure: Text? = none,  // Why the last save failed, if it did.
+  is_returning: Bool,                  // The run began by reading a logbook.
+  has_saved: Bool = false,
   folder: Path,
   offered: Logbook,  // What the last save tried to write, or else what the run began with.
   own: OwnBytes,
@@ -15,7 +17,7 @@ pub type Scout {
 // The caller has to hold the scout's lock from before it reads their logbook until the last save.
 // `saved` is what it read, if there was a logbook.
 pub fn Scout.new(folder: Path, name: Name, book: Logbook, saved: Saved?) -> Scout {
-  Scout { name, has_logbook: saved is not none, folder, offered: book, own: OwnBytes.new(saved) }
+  Scout { name, is_returning: saved is not none, folder, offered: book, own: OwnBytes.new(saved) }
 }
 
 // Whether the logbook has changed since the last try at saving it.
@@ -38,14 +40,12 @@ pub fn Scout.save(edit self, book: Logbook) {
     return
   }
 
-  @has_logbook = true
+  @has_saved = true
   @failure = none
 }
 
-// Call this as the run ends, to save whatever hasn't been.
-pub fn Scout.finish(edit self, book: Logbook) {
-  if @is_behind(book) or @failure is not none { @save(book) }
-
-  // A new scout may have been given a logbook, or have one from a save that then failed.
-  if logbook_files.is_there(@folder, @name) { @has_logbook = true }
+// A new scout may have been given a logbook, or have one from a save that then failed, so this may
+// have to look.
+pub fn Scout.has_logbook(self) -> Bool {
+  @is_returning or @has_saved or logbook_files.is_there(@folder, @name)
 }

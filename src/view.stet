@@ -10,6 +10,7 @@ import ./playback { Playback }
 import ./progress { Change, Progress }
 import ./marks_view
 import ./review { Review }
+import ./saving
 import ./scene
 import ./scout { Scout }
 
@@ -32,11 +33,7 @@ pub fn show(edit app: App, edit scout: Scout?) {
     Delivery.track_next_frame()
   }
 
-  // A new letter's blink has ended. The timer lets the screen say so first, in case the disk is
-  // slow.
-  if edit scout is some(named) and named.is_behind(app.logbook()) and ui.after("save", 1ms) {
-    named.save(app.logbook())
-  }
+  saving.after_blink(app, edit scout)
 }
 
 fn screen(edit app: App, edit scout: Scout?) {
@@ -156,9 +153,7 @@ fn copy_screen(edit app: App, edit scout: Scout?, kind: MessageKind, keys: [Keyp
   on_letter(letter => app.type_letter(letter, ui.elapsed()))
   if not app.is_sending() and ui.is_pressed(:enter, help: "check my copy") {
     app.check_copy()
-
-    // This comes before the marks are drawn, so a copy is safe by the time that they are seen.
-    if kind is :ordinary and edit scout is some(named) { named.save(app.logbook()) }
+    saving.after_copy(app, edit scout, kind)
   }
 
   if is_backspace_pressed() { app.erase_letter() }
