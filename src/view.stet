@@ -19,21 +19,27 @@ const warning = Style { color: :red, bold: true }
 const chart_cell_width = 11
 const chart_hint = "Press one of these letters to see it blinked, or Enter to copy a message."
 
-// This runs again after every key, timer or receipt, so the state only changes inside a handler.
+// This runs again after every key, timer or receipt, so the state may only change in answer to one.
 pub fn show(edit app: App, edit scout: Scout?) {
   // Only the terminal's receipt shows that a change has been delivered.
   claim before App.note_delivered(_, _) { Delivery.take_receipt returned true }
 
+  // This has to come first. Unlike a key or a timer, a receipt doesn't have the view run once more
+  // afterward, so what it changes has to be drawn and saved by the rest of this run.
   if Delivery.take_receipt() { app.note_delivered(ui.elapsed()) }
-  screen(edit app, edit scout)
 
+  // These could be in any order, since they only change the state at a key or a timer.
+  screen(edit app, edit scout)
+  keep_lamp_on_schedule(edit app)
+  saving.after_blink(app, edit scout)
+}
+
+fn keep_lamp_on_schedule(edit app: App) {
   on_suspend(() => app.hold_up())
   if app.playback is some(playing) and is_lamp_due(playing) {
     app.tick(ui.elapsed())
     Delivery.track_next_frame()
   }
-
-  saving.after_blink(app, edit scout)
 }
 
 fn screen(edit app: App, edit scout: Scout?) {
