@@ -1,5 +1,5 @@
 // Marked copies for other tests to use.
-import ./lamp { Timing, Transmission }
+import ./lamp { Millis, Pause, Timing, Transmission }
 import ./logbook { Logbook }
 import ./marking { Keypress }
 import ./morse { Letter }
@@ -7,15 +7,30 @@ import ./progress { LetterCount, Progress }
 import ./record { Record }
 import ./review { Review }
 
-// `typed` has a word for each letter that's sent, with the keys that come 400 ms after its end, or
-// a dot for none.
-pub fn copied(text: Str, typed: Str) -> Review {
+// When a letter's keys come.
+pub type Lag = after_letter(Millis) | after_message(Millis)
+
+pub fn transmission_of(text: Str, pause: Pause = 6) -> Transmission {
   message = lamp.parse_message(text) else panic("not a message")
-  transmission = Transmission.new(message, Timing { short_flash: 250, pause: 6 })
+  Transmission.new(message, Timing { short_flash: 250, pause })
+}
+
+// `typed` has a word for each letter that's sent, with its keys, or a dot for none. It may stop
+// early. So "m . s tq" is a copy of "mist" with a miss and an extra key.
+pub fn copied(text: Str, typed: Str, lag: Lag = :after_letter(400), pause: Pause = 6) -> Review {
+  transmission = transmission_of(text, pause)
+  sent = transmission.letters
   var keys = List<Keypress>()
   for at, word in typed.words().list() {
-    for letter in word.char_list().filter_map(char => Letter.from_char(char)) {
-      keys.push(Keypress { letter, at: transmission.letters[at].end + 400 })
+    if word == "." { continue }
+
+    time = match lag {
+      :after_letter(delay) => sent[at].end + delay
+      :after_message(delay) => sent[sent.size - 1].end + delay
+    }
+
+    for char in word.chars {
+      keys.push(Keypress { letter: Letter.from_char(char) else panic("not a letter"), at: time })
     }
   }
 

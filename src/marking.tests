@@ -1,25 +1,11 @@
+import ./copies
 import ./lamp { Symbol, Timing, Transmission }
 
-const timing = Timing { short_flash: 250, pause: 6 }
-
-fn send(text: Str) -> List<SentLetter> {
-  Transmission.new(lamp.parse_message(text) else panic("not a message"), timing).letters
+fn verdicts(text: Str, typed: Str, lag: Millis = 400) -> Text {
+  symbols(copies.copied(text, typed, :after_letter(lag)).marks)
 }
 
-// `typed` has an entry for each letter that was sent, with the keys that came `lag` after it.
-// The result has the first letter of each verdict, or a dot for one that's right.
-fn verdicts(text: Str, typed: [Str], lag: Millis = 400) -> Text {
-  sent = send(text)
-  var keys = List<Keypress>()
-  for at, entry in typed {
-    for char in entry.chars {
-      letter = Letter.from_char(char) else panic("not a letter")
-      keys.push(Keypress { letter, at: sent[at].end + lag })
-    }
-  }
-
-  mark_copy(sent, keys).map(mark => symbol(mark.verdict)).join("")
-}
+fn symbols(marks: [Mark]) -> Text { marks.map(mark => symbol(mark.verdict)).join("") }
 
 table symbol(verdict: Verdict) -> Str {
   :right        => "."
@@ -32,85 +18,85 @@ table symbol(verdict: Verdict) -> Str {
 
 test "each kind of mistake is found, however far behind the learner is" {
   lag = each(0, 400, 3000, 60_000)
-  expect verdicts("mist", ["m", "i", "s", "t"], lag) == "...."
-  expect verdicts("mist", ["m", "", "s", "t"], lag) == ".-.."
-  expect verdicts("mist", ["m", "i", "h", "t"], lag) == "..?."
-  expect verdicts("mist", ["m", "i", "", "v"], lag) == "..&"
-  expect verdicts("mist", ["tt", "i", "s", "t"], lag) == "/..."
-  expect verdicts("mist", ["m", "iq", "s", "t"], lag) == "..+.."
-  expect verdicts("mist", [], lag) == "----"
+  expect verdicts("mist", "m i s t", lag) == "...."
+  expect verdicts("mist", "m . s t", lag) == ".-.."
+  expect verdicts("mist", "m i h t", lag) == "..?."
+  expect verdicts("mist", "m i . v", lag) == "..&"
+  expect verdicts("mist", "tt i s t", lag) == "/..."
+  expect verdicts("mist", "m iq s t", lag) == "..+.."
+  expect verdicts("mist", "", lag) == "----"
 }
 
 test "the same wrong key is a miscount or two letters run together, by when it came" {
-  expect verdicts("tiem", ["t", "s", "", "m"]) == ".?-."
-  expect verdicts("tiem", ["t", "", "s", "m"]) == ".&."
+  expect verdicts("tiem", "t s . m") == ".?-."
+  expect verdicts("tiem", "t . s m") == ".&."
 }
 
 test "once both letters have begun, their joined key is one mistake and not two" {
   (lag, expected) = each((1499, ".?-."), (1500, ".&."), (60_000, ".&."))
-  expect verdicts("tiem", ["t", "s", "", "m"], lag) == expected
+  expect verdicts("tiem", "t s . m", lag) == expected
 }
 
 test "letters don't run together across the pause between words" {
-  expect verdicts("ti em", ["t", "", "s", "m"]) == ".-?."
+  expect verdicts("ti em", "t . s m") == ".-?."
 }
 
 test "a wrong key goes with the letter that it followed, at the learner's own lag" {
   // I is S or U with one flash lost. At the longer lag, both had begun before it was typed.
   lag = each(400, 6000)
-  expect verdicts("osum", ["o", "i", "", "m"], lag) == ".?-."
-  expect verdicts("osum", ["o", "", "i", "m"], lag) == ".-?."
+  expect verdicts("osum", "o i . m", lag) == ".?-."
+  expect verdicts("osum", "o . i m", lag) == ".-?."
 }
 
-test "a letter that's typed before it's sent isn't right" { expect verdicts("no", ["no"]) == ".+-" }
+test "a letter that's typed before it's sent isn't right" { expect verdicts("no", "no") == ".+-" }
 
 test "a mistake in a double letter leaves the other one right" {
-  expect verdicts("meet", ["m", "", "e", "t"]) == ".-.."
-  expect verdicts("meet", ["m", "e", "", "t"]) == "..-."
-  expect verdicts("meet", ["m", "e", "i", "t"], 3000) == "..?."
+  expect verdicts("meet", "m . e t") == ".-.."
+  expect verdicts("meet", "m e . t") == "..-."
+  expect verdicts("meet", "m e i t", 3000) == "..?."
 }
 
 test "a missed letter that's typed after the next one doesn't cost that one too" {
   lag = each(0, 400, 3000, 60_000)
-  expect verdicts("ateat", ["", "ta", "e", "a", "t"], lag) == "-.+..."
+  expect verdicts("ateat", ". ta e a t", lag) == "-.+..."
 }
 
 test "a learner who keeps up isn't praised for a wrong key that matches an earlier letter" {
-  expect verdicts("etna", ["", "", "n", "et"]) == "--./"
-  expect verdicts("neat tent", ["n", "e", "a", "t", "n", "t", "n", "t"]) == "....??.."
+  expect verdicts("etna", ". . n et") == "--./"
+  expect verdicts("neat tent", "n e a t n t n t") == "....??.."
 }
 
 test "a letter is a key's own from the moment that it begins" {
   (lag, expected) = each((400, "??."), (1499, "??."), (1500, "-.+."))
-  expect verdicts("tea", ["e", "t", "a"], lag) == expected
+  expect verdicts("tea", "e t a", lag) == expected
 }
 
 test "keys go with earlier letters where that makes fewer mistakes" {
-  expect verdicts("neat tent", ["n", "e", "a", "t", "n", "t", "n", "t"], 60_000) == "....+.-.."
-  expect verdicts("tea at ten", ["t", "", "a", "a", "t", "t", "e", "n"], 1600) == ".-......"
-  expect verdicts("meet", ["m", "", "ea", "t"]) == "..?."
-  expect verdicts("teh", ["e", "t", "so"]) == "+.??"
+  expect verdicts("neat tent", "n e a t n t n t", 60_000) == "....+.-.."
+  expect verdicts("tea at ten", "t . a a t t e n", 1600) == ".-......"
+  expect verdicts("meet", "m . ea t") == "..?."
+  expect verdicts("teh", "e t so") == "+.??"
 }
 
 test "a key before the first flash has no letter of its own" {
-  sent = send("te")
+  sent = copies.transmission_of("te").letters
   (early, expected) = each((1, "+-."), (0, ".."))
   keys = [
     Keypress { letter: :t, at: sent[0].start - early },
     Keypress { letter: :e, at: sent[1].end },
   ]
-  expect mark_copy(sent, keys).map(mark => symbol(mark.verdict)).join("") == expected
+  expect symbols(mark_copy(sent, keys)) == expected
 }
 
 test "a split is only prompt if both of its keys come before the next letter" {
-  expect verdicts("etnam", ["", "", "n", "et", "m"]) == "--./."
-  expect verdicts("etnam", ["", "", "n", "e", "tm"]) == "+..--."
+  expect verdicts("etnam", ". . n et m") == "--./."
+  expect verdicts("etnam", ". . n e tm") == "+..--."
 }
 
 test "of two prompt readings with as many mistakes, the likelier is taken" {
   // S is H with one flash lost, and O looks quite different.
-  expect verdicts("teah", ["e", "t", "a", "so"]) == "??.?+"
-  expect verdicts("teah", ["e", "t", "a", "os"]) == "??.+?"
+  expect verdicts("teah", "e t a so") == "??.?+"
+  expect verdicts("teah", "e t a os") == "??.+?"
 }
 
 // With so few letters, they often repeat and run together.
@@ -119,7 +105,7 @@ type Common = Letter where Int(it) < 5
 test "after one missed letter, all the rest are right" (letters: List<(Common, u16)>, choice: u8) {
   if letters.is_empty() { return }
   message = letters.first_items(13).map(((letter, _)) => Symbol { letter, starts_word: false })
-  sent = Transmission.new(message, timing).letters
+  sent = Transmission.new(message, Timing { short_flash: 250, pause: 6 }).letters
   missed = choice % sent.size
   var keys = List<Keypress>(), time = 0
   for at, each_sent in sent {

@@ -1,17 +1,13 @@
 import random
 import extra/tui { Frame }
 import ./compose
+import ./copies
 import ./lamp { Millis, SentLetter, Symbol, Timing, Transmission }
 import ./marking { Keypress }
 import ./progress
 
-// The keys all come a second after the last flash.
 fn review_of(text: Str, typed: Str) -> Review {
-  message = lamp.parse_message(text) else panic("not a message")
-  transmission = Transmission.new(message, Timing { short_flash: 250, pause: 3 })
-  at = transmission.letters[message.size - 1].end + 1000
-  letters = typed.char_list().filter_map(char => Letter.from_char(char))
-  Review.new(transmission, letters.map(letter => Keypress { letter, at }))
+  copies.copied(text, typed, :after_message(1000), pause: 3)
 }
 
 fn render(marked: Review, columns: Size = 80) -> Frame {
@@ -25,7 +21,7 @@ fn explanations(text: Str, typed: Str) -> Text {
 }
 
 test "the copy is lined up below what was sent" {
-  expect render(review_of("hot tea", "sotn a")).text().trim_end() == """
+  expect render(review_of("hot tea", "s o t . n a")).text().trim_end() == """
     You copied 3 of 6 letters, about 6.5 s behind the lamp.
 
     sent  H        O      T     T   E  A
@@ -40,12 +36,12 @@ test "the copy is lined up below what was sent" {
 }
 
 test "the flashes that were lost are highlighted, and no others" {
-  expect ui.highlighted_text(render(review_of("or", "oi"))).trim() == "–"
-  expect ui.highlighted_text(render(review_of("or", "or"))).is_blank()
+  expect ui.highlighted_text(render(review_of("or", "o i"))).trim() == "–"
+  expect ui.highlighted_text(render(review_of("or", "o r"))).is_blank()
 }
 
 test "a narrow screen gets more lines, and loses no letter" {
-  text = render(review_of("the north star", "thenorthstar"), 40).text()
+  text = render(review_of("the north star", "t h e n o r t h s t a r"), 40).text()
   expect text.count("sent ") == 3 and text.count("✓") == 12
 }
 
@@ -61,7 +57,7 @@ test "each kind of mistake has its own words" {
   expect explanations("s", "o") == "Misread: you read S as O, which looks quite different."
   expect explanations("a", "et")
     == "Split: you read A as E and T. That dark was too short to end a letter."
-  expect explanations("at", "t") == "Missed: you typed nothing for A."
+  expect explanations("at", ". t") == "Missed: you typed nothing for A."
   expect explanations("a", "aq") == "Extra: Q doesn't go with any letter that had been sent."
 }
 
@@ -196,11 +192,11 @@ test "any two letters that make a third are told from a miscount, even beside th
         Letter.all.first_where(letter => letter.code == "{first.code}{second.code}") else continue
       for beside in [first, second, whole] {
         sent = "{beside.name}{first.name}{second.name}{beside.name}"
-        expect explanations(sent, "{beside.name}{whole.name}{beside.name}")
+        expect explanations(sent, "{beside.name} . {whole.name} {beside.name}")
           == "Run together: you read {first.capital()} and {second.capital()} as {whole.capital()}. You saw every flash, but not the pause."
 
         // The same key for the first letter alone is a miscount.
-        miscounted = explanations(sent, "{beside.name}{whole.name}{second.name}{beside.name}")
+        miscounted = explanations(sent, "{beside.name} {whole.name} {second.name} {beside.name}")
         expect miscounted.starts_with(
           "Miscounted: you read {first.capital()} as {whole.capital()}, but"
         ) and miscounted.lines().size == 1
