@@ -1,5 +1,8 @@
+import random
 import ./copies
 import ./lamp { Symbol, Timing, Transmission }
+import ./mistakes { Kind, keys_with, mistakes_at, real_message }
+import ./progress
 
 fn verdicts(text: Str, typed: Str, lag: Millis = 400) -> Text {
   symbols(copies.copied(text, typed, :after_letter(lag)).marks)
@@ -115,4 +118,73 @@ test "after one missed letter, all the rest are right" (letters: List<(Common, u
 
   wrong = mark_copy(sent, keys).filter(mark => mark.verdict is not :right)
   expect wrong.size == 1 and wrong[0].verdict is :missed and wrong[0].letter <= missed
+}
+
+// Whether these are the same letter of a message, or the halves of a double letter.
+fn is_same_or_double(sent: [SentLetter], first: Size, second: Size) -> Bool {
+  sent[min(first, second)..=max(first, second)].all(other => other.letter == sent[first].letter)
+}
+
+test "what's copied after a missed letter is right, whatever one other mistake is made" (
+  count: progress.LetterCount,
+  seed: u64,
+  timing: Timing,
+  lag: u16,
+) {
+  var rng = random.new(seed)
+  message = real_message(count, edit rng)
+  sent = Transmission.new(message, timing).letters
+  missed = rng.below(sent.size)
+  for kind in Kind.all {
+    for other in mistakes_at(message, rng.below(sent.size), kind) {
+      if other.at <= missed < other.at + other.count { continue }
+
+      keys = keys_with(other, sent, lag).filter(key => key.at != sent[missed].end + lag)
+      right = mark_copy(sent, keys).filter(mark => mark.verdict is :right)
+      var copied = List<Size>()
+      for at in missed + 1..sent.size {
+        if kind is :extra or not (other.at <= at < other.at + other.count) { copied.push(at) }
+      }
+
+      // The key for one half of a double letter may be credited to the other.
+      for at in copied {
+        expect right.count(mark => is_same_or_double(sent, mark.letter, at))
+          >= copied.count(beside => is_same_or_double(sent, beside, at))
+      }
+    }
+  }
+}
+
+test "a learner who keeps up is marked on what they did, unless fewer mistakes explain it" (
+  seed: u64,
+  timing: Timing,
+) {
+  // With few letters, a wrong key often matches another letter of the message.
+  count = each(3, 4, 6, 26)
+  var rng = random.new(seed)
+  known = Letter.all[..count]
+  message = real_message(count, edit rng)
+  sent = Transmission.new(message, timing).letters
+  var keys = List<Keypress>(), copied = List<Size>(), made = 0, at = 0
+  while at < sent.size {
+    lag = rng.below(timing.pause * timing.short_flash)
+    possible = mistakes_at(message, at, Kind.all[rng.below(Kind.all.size)])
+      .filter(mistake => mistake.typed.all(letter => known.has(letter)))
+    if rng.below(2) == 0 and rng.choice(possible) is some(mistake) {
+      time = sent[at + mistake.count - 1].end + lag
+      keys.append(mistake.typed.map(letter => Keypress { letter, at: time }))
+      if mistake.typed.has(sent[at].letter) { copied.push(at) }
+      made += 1
+      at += mistake.count
+    } else {
+      keys.push(Keypress { letter: sent[at].letter, at: sent[at].end + lag })
+      copied.push(at)
+      at += 1
+    }
+  }
+
+  marks = mark_copy(sent, keys)
+  right = marks.filter(mark => mark.verdict is :right).map(mark => mark.letter)
+  expect marks.size - right.size <= made
+  if marks.size - right.size == made { expect right == copied }
 }
