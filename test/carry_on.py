@@ -1,77 +1,33 @@
 #!/usr/bin/env python3
 """Runs the built program, $PROGRAM, with folders that have odd names, and gives its carry-on lines
 to bash."""
-import fcntl
 import os
-import pty
 import random
-import select
-import struct
 import subprocess
 import tempfile
-import termios
 import unicodedata
 
-PROGRAM = os.path.abspath(os.environ["PROGRAM"])
+from tent import CTRL_C, PROGRAM, Tent
 
-# From the keys' help after a new letter's blink. Only cells that change are drawn.
+# From the keys' help after a new letter's blink.
 SEEN, STILL_OWED = b"send me", b"see the"
 
 
-class Run:
-    """A line that's run by bash, on a pseudo-terminal."""
-
-    def __init__(self, line):
-        self.keyboard, terminal = pty.openpty()
-        fcntl.ioctl(terminal, termios.TIOCSWINSZ, struct.pack("4H", 24, 80, 0, 0))
-        script = b'flashlight() { exec "$0" "$@"; }\n' + line
-        self.program = subprocess.Popen(["bash", "-c", script, PROGRAM], stdin=terminal, stdout=terminal)
-        os.close(terminal)
-
-    def __enter__(self):
-        return self
-
-    def __exit__(self, *_):
-        self.program.kill()
-        self.program.wait()
-        os.close(self.keyboard)
-
-    def press(self, keys, *expected):
-        """Types the keys, and returns the output once it has one of `expected`."""
-        os.write(self.keyboard, keys)
-        output = b""
-        while not any(text in output for text in expected):
-            assert select.select([self.keyboard], [], [], 30)[0], f"it didn't show {expected}: {output}"
-            output += os.read(self.keyboard, 65536)
-        return output
-
-    def quit(self):
-        """Returns the carry-on line."""
-        os.write(self.keyboard, b"\x03")
-        output = b""
-        while select.select([self.keyboard], [], [], 30)[0]:
-            try:
-                chunk = os.read(self.keyboard, 65536)
-            except OSError:
-                chunk = b""
-            if not chunk:  # The program has closed the terminal.
-                break
-            output += chunk
-        assert self.program.wait(30) == 130
-        return output.split(b"To carry on next time: ", 1)[1].replace(b"\r\n", b"\n")[:-1]
+def run_in_bash(line):
+    return Tent("bash", "-c", b'flashlight() { exec "$0" "$@"; }\n' + line, PROGRAM)
 
 
 def come_back_to(word, folder):
     """Ann watches I blinked, and quits. Her carry-on line has to find that logbook."""
     folders = set(os.listdir(b"."))
-    with Run(b"flashlight --scout ann --letters 5 --logbooks " + word) as ann:
-        ann.press(b"", b"quit")
+    with run_in_bash(b"flashlight --scout ann --letters 5 --logbooks " + word) as ann:
+        ann.wait_for(b"quit")
         # A busy machine may hold the blink up, and then she asks for it again.
         assert any(SEEN in ann.press(b"\r", SEEN, STILL_OWED) for _ in range(4))
-        line = ann.quit()
+        line = ann.quit(CTRL_C)
 
-    with Run(line) as ann:
-        screen = ann.press(b"", b"quit")
+    with run_in_bash(line) as ann:
+        screen = ann.wait_for(b"quit")
         assert b"5 letters" in screen and b"send me a message" in screen, line
     assert set(os.listdir(b".")) == folders | {folder}, line
     return line
@@ -80,9 +36,9 @@ def come_back_to(word, folder):
 def check_line_names(folder):
     """The line has to survive being copied from a screen, and bash has to read the folder from it."""
     escaped = b"".join(b"\\x%02x" % byte for byte in folder)
-    with Run(b"flashlight --scout ann --logbooks=$'%s'" % escaped) as ann:
-        ann.press(b"", b"quit")
-        line = ann.quit()
+    with run_in_bash(b"flashlight --scout ann --logbooks=$'%s'" % escaped) as ann:
+        ann.wait_for(b"quit")
+        line = ann.quit(CTRL_C)
 
     assert all(char == "\n" or unicodedata.category(char) != "Cc" for char in line.decode()), line
     words = subprocess.check_output(["bash", "-c", b'flashlight() { printf "%s\\0" "$@"; }\n' + line])
