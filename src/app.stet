@@ -220,7 +220,7 @@ pub fn App.go_on(edit self, now: Duration) {
 
   // Every message has the weak letter that most needs practice.
   claim every letter: Letter {
-    if not old @owes_blink and most_needs_practice(old self, letter) {
+    if not old @owes_blink and compose.most_needs_practice(old @progress, old @record, letter) {
       @playback is some(playing)
         and any sent in playing.transmission.letters { sent.letter == letter }
     }
@@ -229,19 +229,8 @@ pub fn App.go_on(edit self, now: Duration) {
   if @is_blinking_new_letter() { return }
   if @owes_blink { return @demonstrate(@progress.newest(), now) }
 
-  weakest = @weak_letter_to_practice()
-  (focus, other) = @progress.letters_to_practice(weakest, edit @rng)
-  message = compose.message(@progress.known(), focus, other, weakest == other, edit @rng)
-  @play(message, now)
+  @play(compose.ordinary(@progress, @record, edit @rng), now)
   @stage = :copying(:ordinary, [])
-}
-
-// The newest letter is left out for as long as every message has it anyway.
-fn App.weak_letter_to_practice(self) -> Letter? {
-  claim every letter: Letter { (result == letter) == most_needs_practice(self, letter) }
-
-  weak = @record.weak_letters()
-  weak.first_where(letter => @progress.has_learned_all() or letter != @progress.newest())
 }
 
 // A drill is a message, so it waits for a new letter's blink, and has only letters that have been

@@ -85,18 +85,6 @@ spec fn is_perfect_copy(state: App) -> Bool {
     and marking.is_perfect(playing.transmission.letters, keys)
 }
 
-// This is the weakest of the weak letters, leaving out the newest until Z has its four stars.
-spec fn most_needs_practice(state: App, letter: Letter) -> Bool {
-  may_steer(state, letter) and every other: Letter {
-    if may_steer(state, other) { record.is_as_weak(state.record, letter, other) }
-  }
-}
-
-spec fn may_steer(state: App, letter: Letter) -> Bool {
-  record.is_weak(state.record, letter)
-    and (state.progress.stars == 4 or Int(letter) != state.progress.letters - 1)
-}
-
 // No blink is owed, the mix-up has come twice, and all of its letters have been introduced.
 spec fn may_drill(state: App, mix_up: MixUp) -> Bool {
   not state.owes_blink

@@ -1,28 +1,100 @@
-// Chooses what to send next.
+// Chooses what to send next, which is an ordinary message or a drill.
 import random { Rng }
 import ./lamp { Symbol }
 import ./morse { Letter }
-import ./record { MixUp }
+import ./progress { Progress }
+import ./record { MixUp, Record }
 import ./vocabulary { Message }
 
-// Returns a saying, two words, or pairs of letters that can't be guessed. The message always
-// has `focus` in it, which is the letter to practice, and has `other` too. Only a saying may
-// leave that out, and not if `needs_both`.
-pub fn message(
-  known: [Letter],
-  focus: Letter,
-  other: Letter,
-  needs_both: Bool,
-  edit rng: Rng,
-) -> Message {
-  proved require known.has(focus) and known.has(other)
-  claim every symbol in result { known.has(symbol.letter) }
-  claim result.any(symbol => symbol.letter == focus)
-  claim result.any(symbol => symbol.letter == other)
-    or (not needs_both and vocabulary.sayings.has(result))
+// The two letters that an ordinary message is built around. It always has `focus`.
+pub data Targets { focus: Letter, other: Letter, need: Need }
 
+// Few sayings have both of two letters, so a saying may leave `other` out unless it's required.
+pub type Need = required | optional
+
+// Returns a message that practices what this learner most needs to.
+pub fn ordinary(state: Progress, kept: Record, edit rng: Rng) -> Message {
+  proved require kept.is_within(state.letters)
+  claim every symbol in result { Int(symbol.letter) < state.letters }
+  claim result.size > 0
+  claim if state.stars < 4 {
+    result.any(symbol => Int(symbol.letter) == state.letters - 1)
+  }
+
+  claim every letter: Letter {
+    if most_needs_practice(state, kept, letter) { result.any(symbol => symbol.letter == letter) }
+  }
+
+  targets = choose_targets(state, weakest_to_practice(state, kept), edit rng)
+  message(state.known(), targets, edit rng)
+}
+
+// The newest letter is left out for as long as every message has it anyway.
+fn weakest_to_practice(state: Progress, kept: Record) -> Letter? {
+  claim every letter: Letter {
+    (result == letter) == most_needs_practice(state, kept, letter)
+  }
+
+  weak = kept.weak_letters()
+  weak.first_where(letter => state.has_learned_all() or letter != state.newest())
+}
+
+// This is the weakest of the weak letters, leaving out the newest until Z has its four stars.
+pub spec fn most_needs_practice(state: Progress, kept: Record, letter: Letter) -> Bool {
+  may_steer(state, kept, letter) and every other: Letter {
+    if may_steer(state, kept, other) { record.is_as_weak(kept, letter, other) }
+  }
+}
+
+spec fn may_steer(state: Progress, kept: Record, letter: Letter) -> Bool {
+  record.is_weak(kept, letter) and (state.stars == 4 or Int(letter) != state.letters - 1)
+}
+
+// The newest letter comes first, until Z has its four stars. Next comes the weakest, which every
+// message must have. If there's none, a letter that was just fumbled takes its place.
+fn choose_targets(state: Progress, weakest: Letter?, edit rng: Rng) -> Targets {
+  proved require if weakest is some(letter) { Int(letter) < state.letters }
+  claim Int(result.focus) < state.letters and Int(result.other) < state.letters
+  claim if state.stars < 4 { Int(result.focus) == state.letters - 1 }
+  claim match weakest {
+    some(letter) => result.focus == letter or (result.other == letter and result.need is :required)
+    none => state.fumbled().is_empty()
+      or state.fumbled().has(result.focus)
+      or state.fumbled().has(result.other)
+  }
+
+  filler = any_known(state, edit rng)
+  if state.has_learned_all() {
+    focus = weakest else fumbled_or_any(state, edit rng)
+    return Targets { focus, other: filler, need: :optional }
+  }
+
+  focus = state.newest()
+  match weakest {
+    some(weak) => Targets { focus, other: weak, need: :required }
+    none => Targets { focus, other: fumbled_or_any(state, edit rng), need: :optional }
+  }
+}
+
+fn fumbled_or_any(state: Progress, edit rng: Rng) -> Letter {
+  fumbled = state.fumbled()
+  if fumbled.is_empty() { any_known(state, edit rng) } else { fumbled[rng.below(fumbled.size)] }
+}
+
+fn any_known(state: Progress, edit rng: Rng) -> Letter { Letter.all[rng.below(state.letters)] }
+
+// Returns a saying, two words, or pairs of letters that can't be guessed.
+pub fn message(known: [Letter], targets: Targets, edit rng: Rng) -> Message {
+  proved require known.has(targets.focus) and known.has(targets.other)
+  claim every symbol in result { known.has(symbol.letter) }
+  claim result.any(symbol => symbol.letter == targets.focus)
+  claim result.any(symbol => symbol.letter == targets.other)
+    or (targets.need is :optional and vocabulary.sayings.has(result))
+
+  Targets { focus, other, need } = targets
   style = rng.below(3)
-  sayings = vocabulary.sayings.filter(saying => not needs_both or is_suitable(saying, known, other))
+  sayings =
+    vocabulary.sayings.filter(saying => need is :optional or is_suitable(saying, known, other))
   if style == 0 and pick(sayings, known, focus, edit rng) is some(saying) { return saying }
 
   first = word(known, focus, style == 1, edit rng)

@@ -1,4 +1,24 @@
+import ./progress { Score }
+
 type LetterCount = Int where 1 <= it <= 26
+
+test "the next message practices the newest letter, and one that was just fumbled" (seed: u32) {
+  var state = Progress.new(10, 7), rng = random.new(seed)
+  _ = state.apply_score(Score { right: 7, out_of: 8, fumbled: [:m] })
+  expect choose_targets(state, none, edit rng) == Targets { focus: :h, other: :m, need: :optional }
+  expect choose_targets(state, :s, edit rng) == Targets { focus: :h, other: :s, need: :required }
+}
+
+test "once every letter is learned, a fumbled one is practiced in place of Z" (seed: u32) {
+  var state = Progress.new(26, 7), rng = random.new(seed)
+  for _ in 0..4 {
+    _ = state.apply_score(Score { right: 8, out_of: 8, fumbled: [] })
+  }
+
+  _ = state.apply_score(Score { right: 7, out_of: 8, fumbled: [:m] })
+  expect choose_targets(state, none, edit rng).focus == :m
+  expect choose_targets(state, :s, edit rng).focus == :s
+}
 
 test "a message is short, and has the letter to practice and no unknown ones" (
   count: LetterCount,
@@ -7,7 +27,8 @@ test "a message is short, and has the letter to practice and no unknown ones" (
   known = Letter.all[..count]
   var rng = random.new(seed)
   focus = known[rng.below(count)]
-  sent = message(known, focus, known[rng.below(count)], each(false, true), edit rng)
+  targets = Targets { focus, other: known[rng.below(count)], need: each(Need.all) }
+  sent = message(known, targets, edit rng)
   expect sent.all(symbol => Int(symbol.letter) < count)
   expect sent.any(symbol => symbol.letter == focus)
   expect 4 <= sent.size <= 13 and sent[0].starts_word
@@ -24,18 +45,21 @@ test "each new letter can be practiced in a real word, and from the fourth on in
 
 test "even three letters make many different messages" {
   var rng = random.new(1), seen = Set<Message>()
-  for _ in 0..60 { seen.add(message([:e, :t, :a], :a, :t, false, edit rng)) }
+  targets = Targets { focus: :a, other: :t, need: :optional }
+  for _ in 0..60 { seen.add(message([:e, :t, :a], targets, edit rng)) }
   expect seen.size >= 30
 }
 
 test "a message that needs both letters has them, and may still be a saying" {
   var rng = random.new(1)
-  sent = List.filled_by(60, _ => message(Letter.all[..7], :s, :a, true, edit rng))
+  targets = Targets { focus: :s, other: :a, need: :required }
+  sent = List.filled_by(60, _ => message(Letter.all[..7], targets, edit rng))
   expect sent.all(
     symbols => [Letter.s, Letter.a].all(letter => symbols.any(symbol => symbol.letter == letter))
   )
 
-  with_n = List.filled_by(60, _ => message(Letter.all[..7], :s, :n, true, edit rng))
+  with_n =
+    List.filled_by(60, _ => message(Letter.all[..7], Targets { ..targets, other: :n }, edit rng))
   expect with_n.any(symbols => vocabulary.sayings.has(symbols))
 }
 

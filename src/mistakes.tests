@@ -1,7 +1,7 @@
 // Makes known mistakes in copies, for other tests to use. It works from the letters' codes as text,
 // so that it shares nothing with slip.stet.
 import random { Rng }
-import ./compose
+import ./compose { Targets }
 import ./lamp { Millis, SentLetter, Symbol }
 import ./marking { Keypress }
 import ./morse { Letter }
@@ -15,7 +15,8 @@ pub data Mistake { at: Size, count: Size, typed: List<Letter>, words: Text }
 // A message such as a learner who knows this many letters would be sent.
 pub fn real_message(count: Size, edit rng: Rng) -> List<Symbol> {
   known = Letter.all[..count]
-  compose.message(known, known[count - 1], known[rng.below(count)], false, edit rng)
+  targets = Targets { focus: known[count - 1], other: known[rng.below(count)], need: :optional }
+  compose.message(known, targets, edit rng)
 }
 
 fn has_one_more_flash(longer: Str, shorter: Str) -> Bool {

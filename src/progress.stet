@@ -2,7 +2,6 @@
 part progress_rules
 
 import json { Json }
-import random { Rng }
 import ./lamp { Pause }
 import ./morse { Letter }
 
@@ -52,31 +51,11 @@ pub fn Progress.newest(self) -> Letter {
   Letter.all[@letters - 1]
 }
 
+// In the last copy. Saved logbooks call these `shaky`.
+pub fn Progress.fumbled(self) -> [Letter] { @shaky }
+
 // Any other letter's last star brings a new letter, and the stars start again.
 pub fn Progress.has_learned_all(self) -> Bool { @stars == stars_per_letter }
-
-// Returns the letter that the next message must have, and a second one to work in. One of them is
-// `weakest` if there is one, or else a letter that was just fumbled.
-pub fn Progress.letters_to_practice(self, weakest: Letter?, edit rng: Rng) -> (Letter, Letter) {
-  proved require if weakest is some(letter) { Int(letter) < @letters }
-  claim Int(result.0) < @letters and Int(result.1) < @letters
-  claim if @stars < 4 { Int(result.0) == @letters - 1 }
-  claim match weakest {
-    some(letter) => result.0 == letter or result.1 == letter
-    none => @shaky.is_empty() or @shaky.has(result.0) or @shaky.has(result.1)
-  }
-
-  any_known = Letter.all[rng.below(@letters)]
-  weak = if weakest is some(letter) {
-    letter
-  } else if @shaky.is_empty() {
-    Letter.all[rng.below(@letters)]
-  } else {
-    @shaky[rng.below(@shaky.size)]
-  }
-
-  if @has_learned_all() { (weak, any_known) } else { (@newest(), weak) }
-}
 
 pub fn Progress.apply_score(edit self, score: Score) -> Change {
   require score.fumbled.all(letter => Int(letter) < @letters)

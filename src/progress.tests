@@ -37,21 +37,6 @@ test "there's no star without the newest letter" {
   expect progress.apply_score(Score { right: 12, out_of: 13, fumbled: [:i] }) == :steady
 }
 
-test "the next message practices the newest letter, and one that was just fumbled" (seed: u32) {
-  var progress = Progress.new(10, 7), rng = random.new(seed)
-  _ = progress.apply_score(Score { right: 7, out_of: 8, fumbled: [:m] })
-  expect progress.letters_to_practice(none, edit rng) == (:h, :m)
-  expect progress.letters_to_practice(:s, edit rng) == (:h, :s)
-}
-
-test "once every letter is learned, a fumbled one is practiced in place of Z" (seed: u32) {
-  var progress = Progress.new(26, 7), rng = random.new(seed)
-  for _ in 0..4 { _ = progress.apply_score(perfect) }
-  _ = progress.apply_score(Score { right: 7, out_of: 8, fumbled: [:m] })
-  expect progress.letters_to_practice(none, edit rng).0 == :m
-  expect progress.letters_to_practice(:s, edit rng).0 == :s
-}
-
 test "the letters are taught in their order" {
   known = Progress.new(26, 12).known()
   expect known.map(letter => letter.capital()).join("") == "ETANIMSORHDUCLPGWKFBYVJXQZ"
