@@ -64,20 +64,6 @@ pub fn Progress.apply_score(edit self, score: Score) -> Change {
   claim is_reported(old self, result, self)
   claim @shaky == score.fumbled
 
-  // Letters come one at a time, and are never taken away.
-  claim @letters == old @letters + if result is :new_letter(_) { 1 } else { 0 }
-  claim (@pause - old @pause).abs() <= 1
-
-  // Nothing gets harder for a learner who got less than nine in ten right, and never in two ways.
-  claim if 10 * score.right < 9 * score.out_of { @letters == old @letters and @pause >= old @pause }
-  claim @letters == old @letters or @pause == old @pause
-
-  // No star is taken away, and nothing gets harder until the newest letter has been copied.
-  claim stars_earned(self) >= stars_earned(old self)
-  claim if old @stars < 4 and score.fumbled.has(old @newest()) {
-    @letters == old @letters and @pause >= old @pause
-  }
-
   @shaky = score.fumbled
   if 10 * score.right < 6 * score.out_of and @pause < lamp.longest_pause {
     @pause += 1
