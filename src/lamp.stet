@@ -15,6 +15,9 @@ pub type Pause = Int where shortest_pause <= it <= longest_pause
 pub const shortest_pause = 3
 pub const longest_pause = 12
 
+// At this length, the lamp flashes no more than twice a second.
+pub const default_flash = 250
+
 // Time to look up from the keyboard before the first flash.
 const lead_in = 1000
 

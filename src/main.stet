@@ -6,12 +6,12 @@ import cli
 import io
 import screen_io { ScreenIo }
 import settings
-import shlex
-import system
 import tasks
 import terminal
 import extra/term_ui as ui
 import ./app { App }
+import ./carry_on
+import ./complaint { refuse }
 import ./delivery { Delivery, TrackedScreen, Tracker }
 import ./lamp
 import ./leader
@@ -41,9 +41,6 @@ type Practice { app: App, scout: Scout? }
 // Nothing writes a logbook but a scout's own save.
 claim never uses files except [files.read, logbook_files.lock, Scout.save]
 
-// At this length, the lamp flashes no more than twice a second.
-const default_flash = 250
-
 // How long the program has to finish after a signal such as SIGTERM.
 const time_to_stop = 5s
 
@@ -69,10 +66,6 @@ fn run_on_screen(edit state: Practice) -> ui.Ending {
   ending
 }
 
-fn refuse(code: u8, reason: Str) -> u8 {
-  io.report(code, "flashlight: {system.unquoted_line(reason)}")
-}
-
 fn Options.folder(self) -> Path {
   if @logbooks is some(given) { return given.path() }
   settings.path("HOME/.flashlight") else fail settings.invalid("HOME", "it isn't set")
@@ -82,41 +75,8 @@ fn Options.blank_logbook(self) -> Logbook {
   Logbook.blank(
     @letters else progress.first_letters,
     @pause else lamp.longest_pause,
-    @flash else default_flash,
+    @flash else lamp.default_flash,
   )
-}
-
-// Bash reads this back as the folder's very bytes, even after it has been copied from a screen.
-fn shell_word(folder: cli.File) -> Text {
-  // Bytes that aren't UTF-8 come as characters that are unsafe to print.
-  if folder.text().char_list().all(char => char == '\n' or not char.is_unsafe_to_print()) {
-    return shlex.quote(folder.text())
-  }
-
-  spelled = folder.setting().exact_bytes().map(byte => match byte {
-    ' '..='~' if byte is not '\'' | '\\' | '!' => "{Char(byte)}"
-    else => "\\x{byte.hex(2)}"
-  })
-
-  "$'{spelled.join("")}'"
-}
-
-fn command_to_resume(options: Options, state: Practice) -> Text {
-  var command = "flashlight"
-  if state.scout is some(named) {
-    command.add(" --scout {named.name}")
-    if options.logbooks is some(folder) {
-      // As a word of its own, a folder that begins with a dash would be taken for an option.
-      separator = if folder.text().starts_with("-") { "=" } else { " " }
-      command.add(" --logbooks{separator}{shell_word(folder)}")
-    }
-
-    if named.has_logbook() { return command }
-  }
-
-  book = state.app.logbook()
-  command.add(" --letters {book.progress.letters} --pause {book.progress.pause}")
-  if book.short_flash == default_flash { command } else { "{command} --flash {book.short_flash}" }
 }
 
 fn practice(options: Options, book: Logbook, take scout: Scout?) -> u8 {
@@ -127,7 +87,8 @@ fn practice(options: Options, book: Logbook, take scout: Scout?) -> u8 {
   }
 
   is_saved = saving.at_exit(state.app, edit state.scout)
-  Console.print("To carry on next time: {command_to_resume(options, state)}")
+  command = carry_on.line(state.app.logbook(), state.scout, options.logbooks)
+  Console.print("To carry on next time: {command}")
   if not is_saved { return 1 }
 
   match ending {
@@ -152,32 +113,17 @@ fn practice_as(name: Name, options: Options) -> u8 {
   practice(options, book, Scout.new(folder, name, book, saved))
 }
 
-// Returns the exit code.
-fn print_summary(folder: Path, name: Name) -> u8 {
-  saved = logbook_files.read(folder, name) catch e { return refuse(1, e.message(name)) }
-  book = saved?.book else return refuse(1, "there's no scout called {name}")
-  Console.print(leader.summary(name, book))
-  0
-}
-
-fn print_report(options: Options) -> u8 {
+fn report(options: Options) -> u8 {
   // The report changes nothing, and takes no lock.
   claim never uses files except [files.read]
 
   folder = options.folder() catch e { return refuse(1, "{e}") }
-  if options.scout is some(name) { return print_summary(folder, name) }
-
-  names = logbook_files.names(folder) catch e { return refuse(1, e.unquoted()) }
-  if names.is_empty() { Console.print("No scouts yet.") }
-
-  var code: u8 = 0
-  for name in names { code = max(code, print_summary(folder, name)) }
-  code
+  leader.print_report(folder, options.scout)
 }
 
 pub fn main() -> u8 {
   options = cli.read<Options>("flashlight") catch e { return cli.report(e) }
-  if options.report { return print_report(options) }
+  if options.report { return report(options) }
 
   match options.scout {
     some(name) => practice_as(name, options)
