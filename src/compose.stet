@@ -63,6 +63,7 @@ fn choose_targets(state: Progress, weakest: Letter?, edit rng: Rng) -> Targets {
       or state.fumbled().has(result.other)
   }
 
+  // This is drawn even when it isn't used. Moving it would change the messages of tests' seeds.
   filler = any_known(state, edit rng)
   if state.has_learned_all() {
     focus = weakest else fumbled_or_any(state, edit rng)
