@@ -1,6 +1,6 @@
 // Which options the carry-on line has. test/carry_on.py gives such lines to bash.
 import server/scenarios { CommandResult, run_command, write_file }
-import ./tent { Tent, at_camp, logbook_of_twenty, report }
+import ./tent { Tent, ann_practicing, at_camp, logbook_of_twenty, report }
 
 with scenarios
 
@@ -24,5 +24,14 @@ test "a new scout who's given a logbook, and saves nothing, carries on with it" 
     cy = Tent.new("--scout cy")
     write_file("/camp/.flashlight/CY.logbook", logbook_of_twenty())
     expect cy.quit() == "flashlight --scout CY"
+  })
+}
+
+test "if the disk can't be read at the end, only a new scout's line has their options" {
+  at_camp(() => {
+    (ann, cy) = (ann_practicing(), Tent.new("--scout cy"))
+    scenarios.main_host().edit_disk(disk => { disk.failing_calls = List.filled(64, 0) })
+    expect ann.quit() == "flashlight --scout ANN"
+    expect cy.quit() == "flashlight --scout CY --letters 3 --pause 12"
   })
 }
